@@ -1,0 +1,14 @@
+// The kinds of value that several routes read from a request.
+import unicode
+
+pub type Name = Text where is_line(it, 100), "must be one line of 1 to 100 characters"
+
+// Names and places are shown a line each in mail, where a line break could forge another entry.
+fn is_line(text: Str, max_chars: Int) -> Bool {
+  not unicode.trim(text).is_empty()
+    and text.char_count() <= max_chars
+    and not text.chars.any(c => c.is_unsafe_to_print())
+}
+
+expect is_line("Río Norte", 9) and not is_line("Río Norte", 8)
+expect not is_line(each("", " ", "a\nb", "a\u{0}"), 100)
