@@ -1,22 +1,35 @@
-// Admins add accounts.
+// Admins add accounts, and hand out their tokens.
 import error
 import json { Json }
 import smtp
 import sql { Row }
-import server/db { Tx }
+import server/auth
+import server/db { Page, Tx }
 import server/http { Created }
 import server/row
 import server/row_ids { Id }
 import server/verbs { Verbs }
 import ./access { Accounts, Admin, Role }
-import ./fields { Name }
+import ./fields { Name, Paging }
 
-pub fn add_routes(edit router: http.Router<Text>) { router.change("POST /accounts", add_account) }
+pub fn add_routes(edit router: http.Router<Text>) {
+  router.read("GET /accounts", list_accounts)
+  router.change("POST /accounts", add_account)
+  router.change("PATCH /accounts/:id", change_account)
+
+  // A token is never stored, so a retry can't be sent the same one. It gets a new one.
+  router.change("POST /accounts/:id/token", replace_token, key: :ignored)
+  router.change("DELETE /accounts/:id/token", revoke_token)
+}
 
 type Email = Text where smtp.Address.parse(it) is not none, "must be an email address"
 
 data NewAccount is Json { name: Name, role: Role, email: Email? }
-data Account is Json, Row { id: Id<Accounts>, name: Text, role: Role, email: Text? }
+data Account is Json, Row { id: Id<Accounts>, name: Name, role: Role, email: Email? }
+
+fn list_accounts(admin: Admin, paging: Paging) -> Page<Account> {
+  db.page<Account>(access.accounts(admin), "id", paging.page())
+}
 
 fn add_account(admin: Admin, edit tx: Tx, new: NewAccount) -> Created<Account> {
   check_email(new.role, new.email)
@@ -26,8 +39,33 @@ fn add_account(admin: Admin, edit tx: Tx, new: NewAccount) -> Created<Account> {
     """)))
 }
 
+// A role never changes, so that a crew's supervisor stays one.
+data Details is Json { name: Name, email: Email? }
+
+fn change_account(admin: Admin, edit tx: Tx, id: Int, patch: http.Patch<Details>) -> Account {
+  accounts = access.accounts(admin)
+  before = error.found(tx.find<Account>(accounts, id))
+  details = patch.applied_to(Details { name: before.name, email: before.email })
+  check_email(before.role, details.email)
+  after = Account { ..before, name: details.name, email: details.email }
+  tx.save(accounts, before, after)
+  after
+}
+
 fn check_email(role: Role, email: Email?) {
   if role == :supervisor and email is none {
     fail error.with_field(error.bad_request("a supervisor needs an email address"), "email")
   }
+}
+
+// The account's last token stops working.
+fn replace_token(admin: Admin, edit tx: Tx, id: Int) -> http.Response {
+  token = auth.new_token()
+  tx.must_change("update {access.accounts(admin)} set token_hash = {token.hash} where id = {id}")
+  http.json_with_token(201, "token", token)
+}
+
+// This is for someone who has left. Their account stays, since their surveys name it.
+fn revoke_token(admin: Admin, edit tx: Tx, id: Int) {
+  tx.must_change("update {access.accounts(admin)} set token_hash = null where id = {id}")
 }

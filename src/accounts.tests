@@ -1,6 +1,6 @@
 import keys
 import server/scenarios { anonymous }
-import ./helpers { admin, test_keys, with_server }
+import ./helpers { add_person, admin, test_keys, with_server, with_token }
 
 with scenarios
 with Keys, keys.KeyChecks = test_keys()
@@ -18,5 +18,28 @@ test "an admin adds accounts, and a supervisor's needs an address to mail" {
       refused = admin().post("/accounts", sue)
       expect refused.status() == 400 and refused.text_at("field") == "email"
     }
+  })
+}
+
+test "a supervisor's address can be changed, but not removed" {
+  with_server(() => {
+    path = "/accounts/{add_person("sue", "supervisor").id}"
+    expect admin().patch(path, `{"email":"s@gas.example"}`).text_at("name") == "sue"
+    expect admin().patch(path, `{"email":null}`).status() == 400
+    expect admin().patch(path, `{"role":"admin"}`).status() == 400
+    expect admin().get("/accounts").text_at("items.1.email") == "s@gas.example"
+  })
+}
+
+test "only admins hand out tokens, and a token ends when it's replaced or revoked" {
+  with_server(() => {
+    (sue, al) = (add_person("sue", "supervisor"), add_person("al", "admin"))
+    path = "/accounts/{al.id}/token"
+    expect sue.client.post(path, "").status() == 403
+
+    renewed = with_token("al", al.client.post(path, "").text_at("token"))
+    expect al.client.get("/accounts").status() == 401 and renewed.get("/accounts").status() == 200
+    expect admin().delete(path).status() == 204
+    expect renewed.get("/accounts").status() == 401
   })
 }

@@ -1,5 +1,9 @@
 // The kinds of value that several routes read from a request.
 import unicode
+import server/owned
+
+// A list's `after` and `limit`, from the query string.
+pub type Paging = owned.Wanted<100>
 
 pub type Name = Text where is_line(it, 100), "must be one line of 1 to 100 characters"
 

@@ -1,5 +1,6 @@
 // What the tests of the routes share. They run the real server beside an empty database, on a
 // simulated network and clock that starts on 2027-03-01 at 09:00 UTC.
+import json
 import keys { FakeKeys }
 import server/db { Schema }
 import server/scenarios { TestClient, as_user }
@@ -21,3 +22,12 @@ pub fn with_token(name: Str, token: Str) -> TestClient {
 }
 
 pub fn admin() -> TestClient { with_token("admin", admin_token) }
+
+pub data Person { id: Int, client: TestClient }
+
+// Their address is NAME@gas.example.
+pub fn add_person(name: Str, role: Str) -> Person {
+  body = json.object().put("name", name).put("role", role).put("email", "{name}@gas.example")
+  id = admin().post("/accounts", body.finish()).int_at("id")
+  Person { id, client: with_token(name, admin().post("/accounts/{id}/token", "").text_at("token")) }
+}
