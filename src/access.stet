@@ -3,7 +3,7 @@
 
 import json { Json }
 import keys
-import sql { Everyone, Row, Writable }
+import sql { Everyone, Row, Rows, Writable }
 import server/auth
 import server/http { Staff }
 import server/row_ids
@@ -54,3 +54,11 @@ pub Accounts is row_ids.Table {
 }
 
 pub fn accounts(_: Admin) -> Writable<Accounts, Everyone> { Accounts.rows() }
+
+// ## Grades
+
+pub type Grades {}
+Grades is tables.Shared { name = "grade" }
+
+pub fn grades() -> Rows<Grades> { Grades.rows().read_only() }
+pub fn grades_to_set(_: Admin) -> Writable<Grades, Everyone> { Grades.rows() }

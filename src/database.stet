@@ -24,5 +24,14 @@ pub Migrations is db.Schema {
         insert into account (name, role) values ('admin', 'admin')
         """,
     ),
+    db.step(
+      "create_grade",
+      """
+        create table grade (
+          number integer primary key,
+          interval_count integer not null check (interval_count >= 0),
+          interval_unit text not null check (interval_unit in ('days', 'months')))
+        """,
+    ),
   ]
 }

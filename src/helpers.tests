@@ -6,6 +6,7 @@ import server/db { Schema }
 import server/scenarios { TestClient, as_user }
 import server/test_db
 import ./database
+import ./intervals { Count, Interval, Unit }
 import ./main
 
 const admin_token: Str = "the admin's token for tests"
@@ -30,4 +31,9 @@ pub fn add_person(name: Str, role: Str) -> Person {
   body = json.object().put("name", name).put("role", role).put("email", "{name}@gas.example")
   id = admin().post("/accounts", body.finish()).int_at("id")
   Person { id, client: with_token(name, admin().post("/accounts/{id}/token", "").text_at("token")) }
+}
+
+pub fn set_grade(number: Int, count: Count, unit: Unit) {
+  body = json.object().put("interval", Interval { count, unit }).finish()
+  expect admin().put("/grades/{number}", body).status() == 200
 }

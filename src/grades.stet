@@ -1,0 +1,36 @@
+// The utility's grades of severity, and the time that each allows.
+import json { Json }
+import sql { Row }
+import server/db { Tx }
+import server/http { SignedIn }
+import server/verbs { Verbs }
+import ./access { Admin }
+import ./intervals { Interval }
+
+pub fn add_routes(edit router: http.Router<Text>) {
+  router.read("GET /grades", list_grades)
+  router.change("PUT /grades/:number", put_grade)
+}
+
+// As is usual in the trade, grade 1 is the most severe.
+pub type GradeNumber = Int where 1 <= it <= 99
+
+pub data Grade is Json, Row { number: GradeNumber, interval: Interval }
+
+fn list_grades(_: SignedIn<Text>) -> List<Grade> {
+  db.all<Grade>("select * from {access.grades()} order by number")
+}
+
+data Allowed is Json { interval: Interval }
+
+// Leaks that are already open keep their deadlines.
+fn put_grade(admin: Admin, edit tx: Tx, number: GradeNumber, allowed: Allowed) -> Grade {
+  interval = allowed.interval
+  tx.execute("""
+    insert into {access.grades_to_set(admin)} (number, interval_count, interval_unit)
+    values ({number}, {interval.count}, {interval.unit})
+    on conflict (number) do update
+    set interval_count = excluded.interval_count, interval_unit = excluded.interval_unit
+    """)
+  Grade { number, interval }
+}
