@@ -62,3 +62,16 @@ Grades is tables.Shared { name = "grade" }
 
 pub fn grades() -> Rows<Grades> { Grades.rows().read_only() }
 pub fn grades_to_set(_: Admin) -> Writable<Grades, Everyone> { Grades.rows() }
+
+// ## Crews
+
+pub type Crews {}
+Crews is tables.Shared { name = "crew" }
+
+pub Crews is row_ids.Table {
+  Key = Int
+  fn column() -> row_ids.Column { Crews.whole().ids_in("id") }
+}
+
+pub fn crews() -> Rows<Crews> { Crews.rows().read_only() }
+pub fn crews_to_set(_: Admin) -> Writable<Crews, Everyone> { Crews.rows() }

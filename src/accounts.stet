@@ -10,6 +10,7 @@ import server/row
 import server/row_ids { Id }
 import server/verbs { Verbs }
 import ./access { Accounts, Admin, Role }
+import ./crews
 import ./fields { Name, Paging }
 
 pub fn add_routes(edit router: http.Router<Text>) {
@@ -24,37 +25,47 @@ pub fn add_routes(edit router: http.Router<Text>) {
 
 type Email = Text where smtp.Address.parse(it) is not none, "must be an email address"
 
-data NewAccount is Json { name: Name, role: Role, email: Email? }
-data Account is Json, Row { id: Id<Accounts>, name: Name, role: Role, email: Email? }
+// What an admin may change. A role never changes, so that a crew's supervisor stays one.
+data Details is Json { name: Name, email: Email?, crew_id: Int? }
+
+data NewAccount is Json { name: Name, role: Role, email: Email?, crew_id: Int? }
+data Account is Json, Row { id: Id<Accounts>, name: Name, role: Role, email: Email?, crew_id: Int? }
 
 fn list_accounts(admin: Admin, paging: Paging) -> Page<Account> {
   db.page<Account>(access.accounts(admin), "id", paging.page())
 }
 
 fn add_account(admin: Admin, edit tx: Tx, new: NewAccount) -> Created<Account> {
-  check_email(new.role, new.email)
+  details = Details { name: new.name, email: new.email, crew_id: new.crew_id }
+  check_details(edit tx, new.role, details)
   Created(row.required(tx.execute_one<Account>("""
-    insert into {access.accounts(admin)} (name, role, email)
-    values ({new.name}, {new.role}, {new.email}) returning *
+    insert into {access.accounts(admin)} (name, role, email, crew_id)
+    values ({new.name}, {new.role}, {new.email}, {new.crew_id}) returning *
     """)))
 }
-
-// A role never changes, so that a crew's supervisor stays one.
-data Details is Json { name: Name, email: Email? }
 
 fn change_account(admin: Admin, edit tx: Tx, id: Int, patch: http.Patch<Details>) -> Account {
   accounts = access.accounts(admin)
   before = error.found(tx.find<Account>(accounts, id))
-  details = patch.applied_to(Details { name: before.name, email: before.email })
-  check_email(before.role, details.email)
-  after = Account { ..before, name: details.name, email: details.email }
+  current = Details { name: before.name, email: before.email, crew_id: before.crew_id }
+  details = patch.applied_to(current)
+  check_details(edit tx, before.role, details)
+  after = Account { ..before, name: details.name, email: details.email, crew_id: details.crew_id }
   tx.save(accounts, before, after)
   after
 }
 
-fn check_email(role: Role, email: Email?) {
-  if role == :supervisor and email is none {
-    fail error.with_field(error.bad_request("a supervisor needs an email address"), "email")
+fn check_details(edit tx: Tx, role: Role, details: Details) {
+  if role == :supervisor and details.email is none {
+    fail fields.invalid("email", "a supervisor needs an email address")
+  }
+
+  if details.crew_id is some(crew_id) {
+    if role != :surveyor {
+      fail fields.invalid("crew_id", "only a surveyor joins a crew")
+    }
+
+    crews.check_exists(edit tx, crew_id)
   }
 }
 

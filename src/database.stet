@@ -33,5 +33,18 @@ pub Migrations is db.Schema {
           interval_unit text not null check (interval_unit in ('days', 'months')))
         """,
     ),
+    db.step(
+      "create_crew",
+      """
+        create table crew (
+          id bigserial primary key,
+          name text not null unique,
+          supervisor_id bigint not null references account);
+        create index crew_by_supervisor on crew (supervisor_id);
+        alter table account
+          add column crew_id bigint references crew,
+          add constraint only_surveyor_has_crew check (role = 'surveyor' or crew_id is null)
+        """,
+    ),
   ]
 }

@@ -1,4 +1,5 @@
 // The kinds of value that several routes read from a request.
+import error
 import unicode
 import server/owned
 
@@ -6,6 +7,11 @@ import server/owned
 pub type Paging = owned.Wanted<100>
 
 pub type Name = Text where is_line(it, 100), "must be one line of 1 to 100 characters"
+
+// A 400 about one field of the body.
+pub fn invalid(field: Str, take reason: error.Sentence) -> error.Error {
+  error.with_field(error.bad_request(reason), field)
+}
 
 // Names and places are shown a line each in mail, where a line break could forge another entry.
 fn is_line(text: Str, max_chars: Int) -> Bool {

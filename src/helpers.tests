@@ -27,13 +27,23 @@ pub fn admin() -> TestClient { with_token("admin", admin_token) }
 pub data Person { id: Int, client: TestClient }
 
 // Their address is NAME@gas.example.
-pub fn add_person(name: Str, role: Str) -> Person {
+pub fn add_person(name: Str, role: Str, crew_id: Int? = none) -> Person {
   body = json.object().put("name", name).put("role", role).put("email", "{name}@gas.example")
-  id = admin().post("/accounts", body.finish()).int_at("id")
+  id = admin().post("/accounts", body.put("crew_id", crew_id).finish()).int_at("id")
   Person { id, client: with_token(name, admin().post("/accounts/{id}/token", "").text_at("token")) }
 }
 
 pub fn set_grade(number: Int, count: Count, unit: Unit) {
   body = json.object().put("interval", Interval { count, unit }).finish()
   expect admin().put("/grades/{number}", body).status() == 200
+}
+
+pub data TestCrew { id: Int, supervisor: Person, surveyor: Person }
+
+// The supervisor has the crew's name.
+pub fn new_crew(name: Str) -> TestCrew {
+  supervisor = add_person(name, "supervisor")
+  body = json.object().put("name", name).put("supervisor_id", supervisor.id).finish()
+  id = admin().post("/crews", body).int_at("id")
+  TestCrew { id, supervisor, surveyor: add_person("{name}-surveyor", "surveyor", id) }
 }
