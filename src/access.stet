@@ -5,9 +5,10 @@ import json { Json }
 import keys
 import sql { Everyone, Row, Rows, Writable }
 import server/auth
-import server/http { Staff }
+import server/http { SignedIn, Staff }
 import server/row_ids
 import server/tables
+import server/verbs
 
 // ## Callers
 
@@ -17,6 +18,15 @@ pub Role is Json
 pub Role is Row
 
 pub type Admin = Staff<Text>
+
+// A supervisor or an admin.
+pub type Supervisor = verbs.HasRole<Text, 1>
+
+expect Int(Role.supervisor) == 1
+
+pub fn account_id(caller: SignedIn<Text>) -> Int {
+  caller.id.to_int() else panic("sign_in names each caller by their account's id")
+}
 
 // The first migration adds this account.
 const admin_id: Str = "1"
@@ -75,3 +85,21 @@ pub Crews is row_ids.Table {
 
 pub fn crews() -> Rows<Crews> { Crews.rows().read_only() }
 pub fn crews_to_set(_: Admin) -> Writable<Crews, Everyone> { Crews.rows() }
+
+// ## Segments
+
+pub type Segments {}
+Segments is tables.Shared { name = "segment" }
+
+pub Segments is row_ids.Table {
+  Key = Int
+  fn column() -> row_ids.Column { Segments.whole().ids_in("id") }
+}
+
+// A surveyor reaches their own crew's segments, and everyone else reaches them all.
+pub fn segments(caller: SignedIn<Text>) -> Writable<Segments, Everyone> {
+  if caller.role >= Int(Role.supervisor) { return Segments.rows() }
+  Segments.rows().where("""
+    crew_id = (select me.crew_id from {Accounts.rows()} me where me.id = {account_id(caller)})
+    """)
+}

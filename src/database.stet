@@ -46,5 +46,17 @@ pub Migrations is db.Schema {
           add constraint only_surveyor_has_crew check (role = 'surveyor' or crew_id is null)
         """,
     ),
+    db.step(
+      "create_segment",
+      """
+        create table segment (
+          id bigserial primary key,
+          name text not null unique,
+          crew_id bigint not null references crew,
+          interval_count integer not null check (interval_count >= 1),
+          interval_unit text not null check (interval_unit in ('days', 'months')));
+        create index segment_by_crew on segment (crew_id, id)
+        """,
+    ),
   ]
 }

@@ -47,3 +47,10 @@ pub fn new_crew(name: Str) -> TestCrew {
   id = admin().post("/crews", body).int_at("id")
   TestCrew { id, supervisor, surveyor: add_person("{name}-surveyor", "surveyor", id) }
 }
+
+// It's to be surveyed every 12 months.
+pub fn new_segment(crew: TestCrew, name: Str) -> Int {
+  interval = Interval { count: 12, unit: :months }
+  body = json.object().put("name", name).put("crew_id", crew.id).put("interval", interval)
+  crew.supervisor.client.post("/segments", body.finish()).int_at("id")
+}

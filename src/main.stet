@@ -13,11 +13,13 @@ import ./accounts
 import ./crews
 import ./database
 import ./grades
+import ./segments
 
 fn add_routes(edit router: http.Router<Text>) {
   accounts.add_routes(edit router)
   grades.add_routes(edit router)
   crews.add_routes(edit router)
+  segments.add_routes(edit router)
   router.health("/healthz", () => true)
 }
 

@@ -1,0 +1,60 @@
+// Pipe segments. Supervisors assign each to a crew, and say how often it's to be walked.
+import error
+import json { Json }
+import sql { Row }
+import server/db { Page, Tx }
+import server/http { Created, SignedIn }
+import server/row
+import server/row_ids { Id }
+import server/verbs { Verbs }
+import ./access { Segments, Supervisor }
+import ./crews
+import ./fields { Name, Paging }
+import ./intervals { Interval }
+
+pub fn add_routes(edit router: http.Router<Text>) {
+  router.read("GET /segments", list_segments)
+  router.read("GET /segments/:id", show_segment)
+  router.change("POST /segments", add_segment)
+  router.change("PATCH /segments/:id", change_segment)
+  router.change("DELETE /segments/:id", remove_segment)
+}
+
+type SurveyInterval = Interval where it.count >= 1, "must be at least a day"
+
+data Segment is Json, Row { id: Id<Segments>, name: Name, crew_id: Int, interval: SurveyInterval }
+data Details is Json { name: Name, crew_id: Int, interval: SurveyInterval }
+data Filter is http.Query { crew_id: Int? }
+
+fn list_segments(caller: SignedIn<Text>, filter: Filter, paging: Paging) -> Page<Segment> {
+  var rows = access.segments(caller).read_only()
+  if filter.crew_id is some(crew_id) { rows = rows.where("crew_id = {crew_id}") }
+  db.page<Segment>(rows, "id", paging.page())
+}
+
+fn show_segment(caller: SignedIn<Text>, id: Int) -> Segment {
+  error.found(db.one<Segment>("select * from {access.segments(caller)} where id = {id}"))
+}
+
+fn add_segment(by: Supervisor, edit tx: Tx, new: Details) -> Created<Segment> {
+  crews.check_exists(edit tx, new.crew_id)
+  Created(row.required(tx.execute_one<Segment>("""
+    insert into {access.segments(by.caller)} (name, crew_id, interval_count, interval_unit)
+    values ({new.name}, {new.crew_id}, {new.interval.count}, {new.interval.unit}) returning *
+    """)))
+}
+
+fn change_segment(by: Supervisor, edit tx: Tx, id: Int, patch: http.Patch<Details>) -> Segment {
+  segments = access.segments(by.caller)
+  before = error.found(tx.find<Segment>(segments, id))
+  current = Details { name: before.name, crew_id: before.crew_id, interval: before.interval }
+  Details { name, crew_id, interval } = patch.applied_to(current)
+  crews.check_exists(edit tx, crew_id)
+  after = Segment { ..before, name, crew_id, interval }
+  tx.save(segments, before, after)
+  after
+}
+
+fn remove_segment(by: Supervisor, edit tx: Tx, id: Int) {
+  tx.must_change("delete from {access.segments(by.caller)} where id = {id}")
+}
