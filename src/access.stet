@@ -103,3 +103,15 @@ pub fn segments(caller: SignedIn<Text>) -> Writable<Segments, Everyone> {
     crew_id = (select me.crew_id from {Accounts.rows()} me where me.id = {account_id(caller)})
     """)
 }
+
+// Whatever was recorded on a segment is reached by those who reach the segment now.
+pub type Surveys {}
+
+Surveys is tables.Shared {
+  name = "survey"
+  fixed = ["segment_id"]
+}
+
+pub fn surveys(caller: SignedIn<Text>) -> Writable<Surveys, Everyone> {
+  Surveys.rows().where("segment_id in (select segment.id from {segments(caller)})")
+}

@@ -1,5 +1,6 @@
 // The tables, and the rules that the database itself keeps.
 import server/db
+import server/db_rules
 import server/idempotency_sql
 
 pub type Migrations {}
@@ -57,6 +58,25 @@ pub Migrations is db.Schema {
           interval_unit text not null check (interval_unit in ('days', 'months')));
         create index segment_by_crew on segment (crew_id, id)
         """,
+    ),
+    db.step(
+      "create_survey",
+      """
+        create table survey (
+          id bigserial primary key,
+          segment_id bigint not null references segment,
+          surveyed_on date not null,
+          surveyed_by bigint not null references account);
+        create index survey_by_segment on survey (segment_id, id);
+        alter table segment
+          add column last_surveyed_on date,
+          add column next_survey_on date check (next_survey_on > last_surveyed_on)
+        """,
+    ),
+    db_rules.always(
+      "surveyed_segment_has_next_date",
+      "segment",
+      "next_survey_on is not null or not exists (select 1 from survey where segment_id = segment.id)",
     ),
   ]
 }

@@ -10,16 +10,19 @@ import server/db { Db, Tx }
 import server/http
 import ./access { Role }
 import ./accounts
+import ./calendar
 import ./crews
 import ./database
 import ./grades
 import ./segments
+import ./surveys
 
 fn add_routes(edit router: http.Router<Text>) {
   accounts.add_routes(edit router)
   grades.add_routes(edit router)
   crews.add_routes(edit router)
   segments.add_routes(edit router)
+  surveys.add_routes(edit router)
   router.health("/healthz", () => true)
 }
 
@@ -33,6 +36,7 @@ pub fn main() {
     fail config.invalid("ADMIN_TOKEN", "it's under 16 bytes, so it could be guessed")
   }
 
+  local_zone = calendar.zone_from_settings()
   http_config = http.Config { max_body: 65_536, staff_role: Int(Role.admin) }
 
   // Check the settings first, since a migration can't be undone.
@@ -46,7 +50,7 @@ pub fn main() {
   // Up to four cores serve requests. They share what's created above, and the database's
   // connections. Each has its own copy of anything that's created inside this call.
   cores.each(config.core_count(port), _ => {
-    with Db = opened {
+    with Db = opened, settings.Given = settings.give(local_zone) {
       http.serve(
         host,
         port,

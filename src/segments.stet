@@ -2,15 +2,17 @@
 import error
 import json { Json }
 import sql { Row }
+import time { Date }
 import server/db { Page, Tx }
 import server/http { Created, SignedIn }
 import server/row
 import server/row_ids { Id }
 import server/verbs { Verbs }
 import ./access { Segments, Supervisor }
+import ./calendar { Day }
 import ./crews
 import ./fields { Name, Paging }
-import ./intervals { Interval }
+import ./schedule { Schedule, SurveyInterval }
 
 pub fn add_routes(edit router: http.Router<Text>) {
   router.read("GET /segments", list_segments)
@@ -20,15 +22,17 @@ pub fn add_routes(edit router: http.Router<Text>) {
   router.change("DELETE /segments/:id", remove_segment)
 }
 
-type SurveyInterval = Interval where it.count >= 1, "must be at least a day"
-
-data Segment is Json, Row { id: Id<Segments>, name: Name, crew_id: Int, interval: SurveyInterval }
+pub data Segment is Json, Row { id: Id<Segments>, name: Name, crew_id: Int, schedule: Schedule }
 data Details is Json { name: Name, crew_id: Int, interval: SurveyInterval }
-data Filter is http.Query { crew_id: Int? }
+data Filter is http.Query { crew_id: Int?, due_by: Day? }
 
 fn list_segments(caller: SignedIn<Text>, filter: Filter, paging: Paging) -> Page<Segment> {
   var rows = access.segments(caller).read_only()
   if filter.crew_id is some(crew_id) { rows = rows.where("crew_id = {crew_id}") }
+  if filter.due_by is some(day) {
+    rows = rows.where("next_survey_on is null or next_survey_on <= {day}")
+  }
+
   db.page<Segment>(rows, "id", paging.page())
 }
 
@@ -47,14 +51,33 @@ fn add_segment(by: Supervisor, edit tx: Tx, new: Details) -> Created<Segment> {
 fn change_segment(by: Supervisor, edit tx: Tx, id: Int, patch: http.Patch<Details>) -> Segment {
   segments = access.segments(by.caller)
   before = error.found(tx.find<Segment>(segments, id))
-  current = Details { name: before.name, crew_id: before.crew_id, interval: before.interval }
+  current = Details {
+    name: before.name,
+    crew_id: before.crew_id,
+    interval: before.schedule.interval,
+  }
+
   Details { name, crew_id, interval } = patch.applied_to(current)
   crews.check_exists(edit tx, crew_id)
-  after = Segment { ..before, name, crew_id, interval }
+  after = Segment { ..before, name, crew_id, schedule: before.schedule.with_interval(interval) }
   tx.save(segments, before, after)
   after
 }
 
+// This is for one that was added by mistake. The regulator's filing needs the others.
 fn remove_segment(by: Supervisor, edit tx: Tx, id: Int) {
-  tx.must_change("delete from {access.segments(by.caller)} where id = {id}")
+  segments = access.segments(by.caller)
+  segment = error.found(tx.find<Segment>(segments, id))
+  if segment.schedule.last_surveyed_on is not none {
+    fail error.conflict("a segment that has been surveyed stays on record", code: "surveyed")
+  }
+
+  tx.delete(segments, segment)
+}
+
+// Fails with 404 unless the caller reaches the segment.
+pub fn mark_surveyed(caller: SignedIn<Text>, edit tx: Tx, id: Int, day: Date) {
+  segments = access.segments(caller)
+  before = error.found(tx.find<Segment>(segments, id))
+  tx.save(segments, before, Segment { ..before, schedule: before.schedule.surveyed(day) })
 }

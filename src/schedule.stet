@@ -1,0 +1,45 @@
+// When a segment is next to be surveyed.
+import json { Json }
+import sql { Row }
+import time { Date }
+import ./intervals { Interval }
+
+pub type SurveyInterval = Interval where it.count >= 1, "must be at least a day"
+
+// Both dates are none until the first survey.
+pub type Schedule {
+  pub readonly interval: SurveyInterval,
+  pub readonly last_surveyed_on: Date? = none,
+  pub readonly next_survey_on: Date? = none,
+}
+  // No surveyed segment goes without a next survey date.
+  claim if @last_surveyed_on is some(last) { @next_survey_on is some(next) and last < next }
+
+pub Schedule is Json
+pub Schedule is Row
+
+fn Schedule.new(interval: SurveyInterval, last_surveyed_on: Date?) -> Schedule {
+  Schedule {
+    interval,
+    last_surveyed_on,
+    next_survey_on: last_surveyed_on.map(last => interval.after(last)),
+  }
+}
+
+// A survey that's entered late, after a newer one, leaves the dates alone.
+pub fn Schedule.surveyed(self, day: Date) -> Schedule {
+  claim result.interval == @interval
+  claim result.last_surveyed_on
+    == some(if @last_surveyed_on is some(last) and last > day { last } else { day })
+  claim result.last_surveyed_on is some(last)
+    and result.next_survey_on == some(@interval.after(last))
+
+  Schedule(@interval, max(day, @last_surveyed_on else day))
+}
+
+pub fn Schedule.with_interval(self, interval: SurveyInterval) -> Schedule {
+  claim result.interval == interval and result.last_surveyed_on == @last_surveyed_on
+  claim if @last_surveyed_on is some(last) { result.next_survey_on == some(interval.after(last)) }
+
+  Schedule(interval, @last_surveyed_on)
+}

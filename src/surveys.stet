@@ -1,0 +1,37 @@
+// A survey is one walk along a segment.
+import error
+import json { Json }
+import sql { Row }
+import time { Date }
+import server/db { Page, Tx }
+import server/http { Created, SignedIn }
+import server/row
+import server/verbs { Verbs }
+import ./access
+import ./calendar { Day }
+import ./fields { Paging }
+import ./segments { Segment }
+
+pub fn add_routes(edit router: http.Router<Text>) {
+  router.query("GET /segments/:id/surveys", list_surveys)
+  router.change("POST /segments/:id/surveys", record_survey)
+}
+
+data Survey is Json, Row { id: Int, segment_id: Int, surveyed_on: Date, surveyed_by: Int }
+
+fn list_surveys(caller: SignedIn<Text>, edit tx: Tx, id: Int, paging: Paging) -> Page<Survey> {
+  _ = error.found(tx.find<Segment>(access.segments(caller), id))
+  rows = access.surveys(caller).read_only().where("segment_id = {id}")
+  tx.page<Survey>(rows, "id desc", paging.page())
+}
+
+data NewSurvey is Json { surveyed_on: Day? }
+
+fn record_survey(caller: SignedIn<Text>, edit tx: Tx, id: Int, new: NewSurvey) -> Created<Survey> {
+  surveyed_on = calendar.day_of_work("surveyed_on", new.surveyed_on, calendar.today())
+  segments.mark_surveyed(caller, edit tx, id, surveyed_on)
+  Created(row.required(tx.execute_one<Survey>("""
+    insert into {access.surveys(caller)} (segment_id, surveyed_on, surveyed_by)
+    values ({id}, {surveyed_on}, {access.account_id(caller)}) returning *
+    """)))
+}
