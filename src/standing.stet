@@ -1,0 +1,84 @@
+// A leak's grade and deadline, and the only ways in which they change.
+import json { Json }
+import sql { Row }
+import time { Date }
+import ./grades { Grade, GradeNumber }
+
+// `graded_on` is the day of the latest visit, and `deadline` is the last day that's in time.
+pub type Standing {
+  pub readonly found_on: Date,
+  pub readonly found_grade: GradeNumber,
+  pub readonly graded_on: Date,
+  pub readonly grade: GradeNumber,
+  pub readonly deadline: Date,
+  pub readonly repaired_on: Date?,
+}
+  claim @found_on <= @graded_on and @found_on <= @deadline
+  claim if @repaired_on is some(day) { @graded_on <= day }
+
+pub Standing is Json
+pub Standing is Row
+
+pub fn Standing.found(grade: Grade, day: Date) -> Standing {
+  claim result.deadline == grade.interval.after(day)
+  claim result.found_on == day and result.found_grade == grade.number
+  claim result.graded_on == day and result.grade == grade.number and result.repaired_on is none
+
+  Standing {
+    found_on: day,
+    found_grade: grade.number,
+    graded_on: day,
+    grade: grade.number,
+    deadline: grade.interval.after(day),
+    repaired_on: none,
+  }
+}
+
+pub type Refusal = already_repaired | before_last_visit
+
+fn Standing.check_visit(self, day: Date) {
+  if @repaired_on is not none { fail Refusal.already_repaired }
+  if day < @graded_on { fail Refusal.before_last_visit }
+}
+
+// A rise in severity resets the deadline, unless that would give a worse leak more time (NOTES.md).
+pub fn Standing.regraded(self, to: Grade, day: Date) -> Standing {
+  claim fails == (@repaired_on is not none or day < @graded_on)
+  claim if succeeds {
+    result == Standing { ..self, graded_on: day, grade: to.number, deadline: result.deadline }
+  }
+
+  // The deadline moves only when severity rises.
+  claim if succeeds and to.number >= @grade { result.deadline == @deadline }
+  claim if succeeds and to.number < @grade {
+    result.deadline == @deadline or result.deadline == to.interval.after(day)
+  }
+
+  // A leak that has got worse never has longer than its new grade allows.
+  claim if succeeds and to.number < @grade { result.deadline <= to.interval.after(day) }
+
+  // No regrade buys time, or takes a leak off the overdue report.
+  claim if succeeds { result.deadline <= @deadline }
+  claim every today: Date {
+    if succeeds and @is_overdue(today) { result.is_overdue(today) }
+  }
+
+  @check_visit(day)
+  is_worse = to.number < @grade
+  deadline = if is_worse { min(@deadline, to.interval.after(day)) } else { @deadline }
+  Standing { ..self, graded_on: day, grade: to.number, deadline }
+}
+
+pub fn Standing.repaired(self, day: Date) -> Standing {
+  claim fails == (@repaired_on is not none or day < @graded_on)
+  claim if succeeds { result == Standing { ..self, repaired_on: day } }
+
+  @check_visit(day)
+  Standing { ..self, repaired_on: day }
+}
+
+pub fn Standing.is_overdue(self, today: Date) -> Bool {
+  claim result == (@repaired_on is none and time.days_between(@deadline, today) >= 1)
+
+  @repaired_on is none and @deadline < today
+}
