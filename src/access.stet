@@ -115,3 +115,21 @@ Surveys is tables.Shared {
 pub fn surveys(caller: SignedIn<Text>) -> Writable<Surveys, Everyone> {
   Surveys.rows().where("segment_id in (select segment.id from {segments(caller)})")
 }
+
+// ## Leaks
+
+pub type Leaks {}
+
+Leaks is tables.Shared {
+  name = "leak"
+  fixed = ["segment_id", "survey_id"]
+}
+
+pub Leaks is row_ids.Table {
+  Key = Int
+  fn column() -> row_ids.Column { Leaks.whole().ids_in("id") }
+}
+
+pub fn leaks(caller: SignedIn<Text>) -> Writable<Leaks, Everyone> {
+  Leaks.rows().where("segment_id in (select segment.id from {segments(caller)})")
+}

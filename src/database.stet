@@ -66,8 +66,8 @@ pub Migrations is db.Schema {
           id bigserial primary key,
           segment_id bigint not null references segment,
           surveyed_on date not null,
-          surveyed_by bigint not null references account);
-        create index survey_by_segment on survey (segment_id, id);
+          surveyed_by bigint not null references account,
+          unique (segment_id, id));
         alter table segment
           add column last_surveyed_on date,
           add column next_survey_on date check (next_survey_on > last_surveyed_on)
@@ -78,5 +78,25 @@ pub Migrations is db.Schema {
       "segment",
       "next_survey_on is not null or not exists (select 1 from survey where segment_id = segment.id)",
     ),
+    db.step(
+      "create_leak",
+      """
+        create table leak (
+          id bigserial primary key,
+          segment_id bigint not null,
+          survey_id bigint not null,
+          location text not null,
+          found_on date not null,
+          found_grade integer not null references grade,
+          graded_on date not null check (graded_on >= found_on),
+          grade integer not null references grade,
+          deadline date not null check (deadline >= found_on),
+          repaired_on date check (repaired_on >= graded_on),
+          constraint leak_is_on_its_surveys_segment
+            foreign key (segment_id, survey_id) references survey (segment_id, id));
+        create index leak_by_survey on leak (segment_id, survey_id)
+        """,
+    ),
+    db_rules.on_delete("leak_stays_on_record", "leak", "false"),
   ]
 }

@@ -7,6 +7,7 @@ import server/owned
 pub type Paging = owned.Wanted<100>
 
 pub type Name = Text where is_line(it, 100), "must be one line of 1 to 100 characters"
+pub type Location = Text where is_line(it, 500), "must be one line of 1 to 500 characters"
 
 // A 400 about one field of the body.
 pub fn invalid(field: Str, take reason: error.Sentence) -> error.Error {

@@ -5,10 +5,11 @@ import server/db { Tx }
 import server/http { SignedIn }
 import server/verbs { Verbs }
 import ./access { Admin }
+import ./fields
 import ./intervals { Interval }
 
 pub fn add_routes(edit router: http.Router<Text>) {
-  router.read("GET /grades", list_grades)
+  router.query("GET /grades", list_grades)
   router.change("PUT /grades/:number", put_grade)
 }
 
@@ -17,9 +18,17 @@ pub type GradeNumber = Int where 1 <= it <= 99
 
 pub data Grade is Json, Row { number: GradeNumber, interval: Interval }
 
-fn list_grades(_: SignedIn<Text>) -> List<Grade> {
-  db.all<Grade>("select * from {access.grades()} order by number")
+pub fn all(edit tx: Tx) -> List<Grade> {
+  tx.all<Grade>("select * from {access.grades()} order by number")
 }
+
+// Fails with 400 unless the number in a request is one of the utility's grades.
+pub fn pick(scale: [Grade], number: GradeNumber) -> Grade {
+  scale.first_where(grade => grade.number == number)
+    else fail fields.invalid("grade", "the utility hasn't set that grade")
+}
+
+fn list_grades(_: SignedIn<Text>, edit tx: Tx) -> List<Grade> { all(edit tx) }
 
 data Allowed is Json { interval: Interval }
 

@@ -25,7 +25,7 @@ pub fn with_server(scene: fn()) {
 pub fn is_refused_by(rule: Str, statement: Sql) -> Bool {
   with db.Pool = db.new_pool(), db.Db = test_db.of_scene() {
     db.transaction(tx => tx.execute(db.unchecked(statement))) catch e {
-      return "{e}".contains(rule)
+      return if e.cause is :foreign_key(name) { name == rule } else { "{e}".contains(rule) }
     }
   }
 
@@ -67,4 +67,17 @@ pub fn new_segment(crew: TestCrew, name: Str) -> Int {
   interval = Interval { count: 12, unit: :months }
   body = json.object().put("name", name).put("crew_id", crew.id).put("interval", interval)
   crew.supervisor.client.post("/segments", body.finish()).int_at("id")
+}
+
+pub fn set_usual_grades() {
+  set_grade(1, 0, :days)
+  set_grade(2, 30, :days)
+  set_grade(3, 6, :months)
+}
+
+// Records a survey that finds one leak, and returns the leak's id.
+pub fn new_leak(crew: TestCrew, segment_id: Int, grade: Int, day: Str, at: Str = "No. 5") -> Int {
+  finding = json.object().put("grade", grade).put("location", at).finish()
+  body = "\{\"surveyed_on\":\"{day}\",\"leaks\":[{finding}]}"
+  crew.surveyor.client.post("/segments/{segment_id}/surveys", body).int_at("leaks.0.id")
 }

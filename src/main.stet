@@ -14,6 +14,7 @@ import ./calendar
 import ./crews
 import ./database
 import ./grades
+import ./leaks
 import ./segments
 import ./surveys
 
@@ -23,6 +24,7 @@ fn add_routes(edit router: http.Router<Text>) {
   crews.add_routes(edit router)
   segments.add_routes(edit router)
   surveys.add_routes(edit router)
+  leaks.add_routes(edit router)
   router.health("/healthz", () => true)
 }
 

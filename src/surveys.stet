@@ -1,5 +1,6 @@
-// A survey is one walk along a segment.
+// A survey is one walk along a segment, and is recorded along with the leaks that it found.
 import error
+import format { Flat }
 import json { Json }
 import sql { Row }
 import time { Date }
@@ -10,6 +11,7 @@ import server/verbs { Verbs }
 import ./access
 import ./calendar { Day }
 import ./fields { Paging }
+import ./leaks { Finding, LeakView }
 import ./segments { Segment }
 
 pub fn add_routes(edit router: http.Router<Text>) {
@@ -17,7 +19,7 @@ pub fn add_routes(edit router: http.Router<Text>) {
   router.change("POST /segments/:id/surveys", record_survey)
 }
 
-data Survey is Json, Row { id: Int, segment_id: Int, surveyed_on: Date, surveyed_by: Int }
+pub data Survey is Json, Row { id: Int, segment_id: Int, surveyed_on: Date, surveyed_by: Int }
 
 fn list_surveys(caller: SignedIn<Text>, edit tx: Tx, id: Int, paging: Paging) -> Page<Survey> {
   _ = error.found(tx.find<Segment>(access.segments(caller), id))
@@ -25,13 +27,23 @@ fn list_surveys(caller: SignedIn<Text>, edit tx: Tx, id: Int, paging: Paging) ->
   tx.page<Survey>(rows, "id desc", paging.page())
 }
 
-data NewSurvey is Json { surveyed_on: Day? }
+data NewSurvey is Json { surveyed_on: Day?, leaks: List<Finding> = [] }
+data Recorded is Json { survey: Flat<Survey>, leaks: List<LeakView> }
 
-fn record_survey(caller: SignedIn<Text>, edit tx: Tx, id: Int, new: NewSurvey) -> Created<Survey> {
-  surveyed_on = calendar.day_of_work("surveyed_on", new.surveyed_on, calendar.today())
+fn record_survey(
+  caller: SignedIn<Text>,
+  edit tx: Tx,
+  id: Int,
+  new: NewSurvey,
+) -> Created<Recorded> {
+  today = calendar.today()
+  surveyed_on = calendar.day_of_work("surveyed_on", new.surveyed_on, today)
   segments.mark_surveyed(caller, edit tx, id, surveyed_on)
-  Created(row.required(tx.execute_one<Survey>("""
+  survey = row.required(tx.execute_one<Survey>("""
     insert into {access.surveys(caller)} (segment_id, surveyed_on, surveyed_by)
     values ({id}, {surveyed_on}, {access.account_id(caller)}) returning *
-    """)))
+    """))
+
+  found = leaks.add_findings(caller, edit tx, survey, new.leaks)
+  Created(Recorded { survey: Flat(survey), leaks: found.map(leak => leak.view(today)) })
 }

@@ -1,0 +1,90 @@
+// Leaks, from the survey that finds them. standing.stet has the rules for their deadlines.
+import error
+import format { Flat }
+import json { Json }
+import sql { Row }
+import time { Date }
+import server/db { Page, Tx }
+import server/http { SignedIn }
+import server/row_ids { Id }
+import server/verbs { Verbs }
+import ./access { Leaks }
+import ./calendar
+import ./fields { Location, Paging }
+import ./grades { GradeNumber }
+import ./standing { Standing }
+import ./surveys
+
+pub fn add_routes(edit router: http.Router<Text>) {
+  router.read("GET /leaks", list_leaks)
+  router.read("GET /leaks/:id", show_leak)
+}
+
+pub data Leak is Row {
+  id: Id<Leaks>,
+  segment_id: Int,
+  survey_id: Int,
+  location: Text,
+  standing: Standing,
+}
+
+pub data LeakView is Json {
+  id: Id<Leaks>,
+  segment_id: Int,
+  survey_id: Int,
+  location: Text,
+  standing: Flat<Standing>,
+  is_overdue: Bool,
+}
+
+pub fn Leak.view(self, today: Date) -> LeakView {
+  LeakView {
+    id: @id,
+    segment_id: @segment_id,
+    survey_id: @survey_id,
+    location: @location,
+    standing: Flat(@standing),
+    is_overdue: @standing.is_overdue(today),
+  }
+}
+
+data Filter is http.Query { segment_id: Int?, open: Bool? }
+
+fn list_leaks(caller: SignedIn<Text>, filter: Filter, paging: Paging) -> Page<LeakView> {
+  var rows = access.leaks(caller).read_only()
+  if filter.segment_id is some(segment_id) { rows = rows.where("segment_id = {segment_id}") }
+  if filter.open is some(is_open) { rows = rows.where("(repaired_on is null) = {is_open}") }
+  (page, today) = (db.page<Leak>(rows, "id", paging.page()), calendar.today())
+  Page { items: page.items.map(leak => leak.view(today)), next: page.next }
+}
+
+fn show_leak(caller: SignedIn<Text>, id: Int) -> LeakView {
+  leak = error.found(db.one<Leak>("select * from {access.leaks(caller)} where id = {id}"))
+  leak.view(calendar.today())
+}
+
+pub data Finding is Json { grade: GradeNumber, location: Location }
+data NewLeak is Row { segment_id: Int, survey_id: Int, location: Text, standing: Standing }
+
+// Saves the leaks that a survey found, and returns them in the same order.
+pub fn add_findings(
+  caller: SignedIn<Text>,
+  edit tx: Tx,
+  survey: surveys.Survey,
+  findings: [Finding],
+) -> List<Leak> {
+  scale = grades.all(edit tx)
+  new = findings.map(finding => NewLeak {
+    segment_id: survey.segment_id,
+    survey_id: survey.id,
+    location: finding.location,
+    standing: Standing.found(grades.pick(scale, finding.grade), survey.surveyed_on),
+  })
+
+  leaks = access.leaks(caller)
+  _ = tx.insert_all(leaks, new)
+  tx.all<Leak>("""
+    select * from {leaks}
+    where segment_id = {survey.segment_id} and survey_id = {survey.id} order by id
+    """)
+}
