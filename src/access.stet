@@ -133,3 +133,14 @@ pub Leaks is row_ids.Table {
 pub fn leaks(caller: SignedIn<Text>) -> Writable<Leaks, Everyone> {
   Leaks.rows().where("segment_id in (select segment.id from {segments(caller)})")
 }
+
+pub type Visits {}
+
+Visits is tables.Shared {
+  name = "visit"
+  fixed = ["leak_id"]
+}
+
+pub fn visits(caller: SignedIn<Text>) -> Writable<Visits, Everyone> {
+  Visits.rows().where("leak_id in (select leak.id from {leaks(caller)})")
+}

@@ -98,5 +98,25 @@ pub Migrations is db.Schema {
         """,
     ),
     db_rules.on_delete("leak_stays_on_record", "leak", "false"),
+    db.step(
+      "create_visit",
+      """
+        create table visit (
+          id bigserial primary key,
+          leak_id bigint not null references leak,
+          visited_on date not null,
+          visited_by bigint not null references account,
+          outcome text not null check (outcome in ('regraded', 'repaired')),
+          grade integer not null references grade,
+          deadline date not null);
+        create index visit_by_leak on visit (leak_id, id)
+        """,
+    ),
+    db_rules.on_update(
+      "deadline_moves_only_on_a_rise",
+      "leak",
+      "new.deadline = old.deadline or (new.grade < old.grade and new.deadline < old.deadline)",
+    ),
+    db_rules.on_update("repair_is_final", "leak", "old.repaired_on is null"),
   ]
 }

@@ -17,6 +17,7 @@ import ./grades
 import ./leaks
 import ./segments
 import ./surveys
+import ./visits
 
 fn add_routes(edit router: http.Router<Text>) {
   accounts.add_routes(edit router)
@@ -25,6 +26,7 @@ fn add_routes(edit router: http.Router<Text>) {
   segments.add_routes(edit router)
   surveys.add_routes(edit router)
   leaks.add_routes(edit router)
+  visits.add_routes(edit router)
   router.health("/healthz", () => true)
 }
 

@@ -1,0 +1,81 @@
+// Later visits to a leak, which regrade it or close it as repaired. Each is kept as its history.
+import error
+import json { Json }
+import sql { Row }
+import time { Date }
+import server/db { Page, Tx }
+import server/http { SignedIn }
+import server/verbs { Verbs }
+import ./access
+import ./calendar { Day }
+import ./fields { Paging }
+import ./grades { GradeNumber }
+import ./leaks { Leak, LeakView }
+import ./standing { Refusal, Standing }
+
+pub fn add_routes(edit router: http.Router<Text>) {
+  router.query("GET /leaks/:id/visits", list_visits)
+  router.change("POST /leaks/:id/regrade", regrade)
+  router.change("POST /leaks/:id/repair", repair)
+}
+
+type Outcome = regraded | repaired
+Outcome is Row
+
+// The grade and the deadline are those that the visit left the leak with.
+data Visit is Json, Row {
+  id: Int,
+  visited_on: Date,
+  visited_by: Int,
+  outcome: Outcome,
+  grade: GradeNumber,
+  deadline: Date,
+}
+
+fn list_visits(caller: SignedIn<Text>, edit tx: Tx, id: Int, paging: Paging) -> Page<Visit> {
+  _ = error.found(tx.find<Leak>(access.leaks(caller), id))
+  tx.page<Visit>(access.visits(caller).read_only().where("leak_id = {id}"), "id", paging.page())
+}
+
+data Regrade is Json { grade: GradeNumber, graded_on: Day? }
+
+fn regrade(caller: SignedIn<Text>, edit tx: Tx, id: Int, sent: Regrade) -> LeakView {
+  day = calendar.day_of_work("graded_on", sent.graded_on, calendar.today())
+  grade = grades.pick(grades.all(edit tx), sent.grade)
+  record_visit(caller, edit tx, id, standing => standing.regraded(grade, day))
+}
+
+data Repair is Json { repaired_on: Day? }
+
+fn repair(caller: SignedIn<Text>, edit tx: Tx, id: Int, sent: Repair) -> LeakView {
+  day = calendar.day_of_work("repaired_on", sent.repaired_on, calendar.today())
+  record_visit(caller, edit tx, id, standing => standing.repaired(day))
+}
+
+fn record_visit(
+  caller: SignedIn<Text>,
+  edit tx: Tx,
+  id: Int,
+  change: fn(Standing) -> Standing fails Refusal,
+) -> LeakView {
+  before = error.found(tx.find<Leak>(access.leaks(caller), id))
+  standing = change(before.standing) catch refusal { fail conflict(refusal) }
+  after = Leak { ..before, standing }
+  tx.save(access.leaks(caller), before, after)
+
+  outcome: Outcome = if standing.repaired_on is none { :regraded } else { :repaired }
+  tx.execute("""
+    insert into {access.visits(caller)} (leak_id, visited_on, visited_by, outcome, grade, deadline)
+    values ({id}, {standing.repaired_on else standing.graded_on}, {access.account_id(caller)},
+      {outcome}, {standing.grade}, {standing.deadline})
+    """)
+
+  after.view(calendar.today())
+}
+
+fn conflict(refusal: Refusal) -> error.Error {
+  match refusal {
+    :already_repaired => error.conflict("that leak is closed", code: "already_repaired")
+    :before_last_visit => error.conflict("it was graded after that day", code: "before_last_visit")
+  }
+}
