@@ -118,5 +118,9 @@ pub Migrations is db.Schema {
       "new.deadline = old.deadline or (new.grade < old.grade and new.deadline < old.deadline)",
     ),
     db_rules.on_update("repair_is_final", "leak", "old.repaired_on is null"),
+    db.step(
+      "index_open_leaks",
+      "create index open_leak_by_deadline on leak (deadline) where repaired_on is null",
+    ),
   ]
 }

@@ -81,3 +81,11 @@ pub fn new_leak(crew: TestCrew, segment_id: Int, grade: Int, day: Str, at: Str =
   body = "\{\"surveyed_on\":\"{day}\",\"leaks\":[{finding}]}"
   crew.surveyor.client.post("/segments/{segment_id}/surveys", body).int_at("leaks.0.id")
 }
+
+// The leaks in the overdue report, in its order.
+pub fn reported_ids() -> List<Int> {
+  report = admin().get("/reports/overdue")
+  expect report.status() == 200 and report.contains("End of the report")
+  rows = report.body.split_text("<tr><td>").list()
+  rows[1..].map(row => row.cut('<').0.to_int() else panic("a row begins with its leak's id"))
+}

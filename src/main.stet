@@ -15,6 +15,7 @@ import ./crews
 import ./database
 import ./grades
 import ./leaks
+import ./report
 import ./segments
 import ./surveys
 import ./visits
@@ -27,6 +28,7 @@ fn add_routes(edit router: http.Router<Text>) {
   surveys.add_routes(edit router)
   leaks.add_routes(edit router)
   visits.add_routes(edit router)
+  report.add_routes(edit router)
   router.health("/healthz", () => true)
 }
 

@@ -1,0 +1,47 @@
+// Reads long lists of leaks, with the names that a person needs to find them.
+import sql { Row, Rows }
+import tasks
+import time { Date }
+import server/db
+import ./access { Leaks, Segments }
+import ./standing { Standing }
+
+pub data Entry is Row { id: Int, crew: Text, segment: Text, location: Text, standing: Standing }
+
+pub fn entries(leaks: Rows<Leaks>, segments: Rows<Segments>) -> Rows<Entry> {
+  """
+    select leak.*, crew.name as crew, segment.name as segment from {leaks}
+    join {segments} on segment.id = leak.segment_id
+    join {access.crews()} on crew.id = segment.crew_id
+    """
+}
+
+// This is Standing.is_overdue, for the database to pick by.
+pub fn overdue(leaks: Rows<Leaks>, today: Date) -> Rows<Leaks> {
+  leaks.where("repaired_on is null and deadline < {today}")
+}
+
+pub type Order {}
+
+pub fn worst_first() -> sql.Fragment<Order> { "grade, deadline, id" }
+
+// A list is settled by reading all of its ids at one moment. Paging by grade and deadline instead
+// would drop or repeat a leak that was regraded while the list was being sent.
+pub fn ids(leaks: Rows<Leaks>, order: sql.Fragment<Order>) -> List<Int> {
+  var ids = List<Int>()
+  db.each_batch("select id from {leaks} order by {order}", (batch: List<Int>) => ids.extend(batch))
+  ids
+}
+
+const batch_size = 500
+
+// Passes on the entries for `ids`, in that order. Each batch is a query of its own, so a slow
+// client holds no connection to the database.
+pub fn each_batch<E>(rows: Rows<Entry>, ids: [Int], send: fn([Entry]) fails E) {
+  for wanted in ids.chunks(batch_size) {
+    send(tasks.limit_waits(30s, () => db.all<Entry>("""
+      select entry.* from unnest({wanted}::bigint[]) with ordinality as wanted (id, place)
+      join {rows} entry on entry.id = wanted.id order by wanted.place
+      """)))
+  }
+}

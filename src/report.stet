@@ -1,0 +1,50 @@
+// The page of every overdue leak. It can have tens of thousands of rows, so it's sent in parts.
+import markup
+import time { Date }
+import server/http
+import server/page
+import server/verbs { Verbs }
+import ./access { Supervisor }
+import ./calendar
+import ./listing { Entry }
+
+pub fn add_routes(edit router: http.Router<Text>) {
+  router.stream("GET /reports/overdue", send_report)
+}
+
+const head: Html = embed "head.html"
+
+fn send_report(by: Supervisor, edit out: http.Stream) {
+  today = calendar.today()
+  leaks = access.leaks(by.caller).read_only()
+  ids = listing.ids(listing.overdue(leaks, today), listing.worst_first())
+  rows = listing.entries(leaks, access.segments(by.caller).read_only())
+  total = ids.size.with_noun("overdue leak", "overdue leaks")
+
+  page.send_with(edit out, 200, [("cache-control", "no-store")], to => {
+    to.add_now("""
+      {head}<title>Overdue leaks on {today}</title>
+      <h1>Overdue leaks on {today}</h1>
+      <p>{total}, with the worst grade first and then the longest overdue.</p>
+      <table><thead><tr>
+      <th class="narrow">Leak</th><th class="narrow">Grade</th><th class="narrow">Deadline</th>
+      <th class="narrow">Days overdue</th><th>Crew</th><th>Segment</th><th>Location</th>
+      <th class="narrow">Found</th>
+      </tr></thead><tbody>
+      """)
+
+    listing.each_batch(rows, ids, batch => for entry in batch { to.add(table_row(entry, today)) })
+
+    // A browser shows a page that broke off as if it were whole, so this one says where it ends.
+    to.add("</tbody></table><p>End of the report: {total}.</p>")
+  })
+}
+
+fn table_row(entry: Entry, today: Date) -> Html {
+  standing = entry.standing
+  """
+    <tr><td>{entry.id}</td><td>{standing.grade}</td><td>{standing.deadline}</td>
+    <td>{time.days_between(standing.deadline, today)}</td><td>{entry.crew}</td>
+    <td>{entry.segment}</td><td>{entry.location}</td><td>{standing.found_on}</td></tr>
+    """
+}
