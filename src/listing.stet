@@ -24,6 +24,7 @@ pub fn overdue(leaks: Rows<Leaks>, today: Date) -> Rows<Leaks> {
 pub type Order {}
 
 pub fn worst_first() -> sql.Fragment<Order> { "grade, deadline, id" }
+pub fn as_recorded() -> sql.Fragment<Order> { "id" }
 
 // A list is settled by reading all of its ids at one moment. Paging by grade and deadline instead
 // would drop or repeat a leak that was regraded while the list was being sent.

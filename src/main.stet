@@ -13,6 +13,7 @@ import ./accounts
 import ./calendar
 import ./crews
 import ./database
+import ./filing
 import ./grades
 import ./leaks
 import ./report
@@ -29,6 +30,7 @@ fn add_routes(edit router: http.Router<Text>) {
   leaks.add_routes(edit router)
   visits.add_routes(edit router)
   report.add_routes(edit router)
+  filing.add_routes(edit router)
   router.health("/healthz", () => true)
 }
 

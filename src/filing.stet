@@ -1,0 +1,77 @@
+// The full list of leaks as CSV, for the regulator's annual filing.
+import csv
+import time { Date }
+import server/http
+import server/sheets
+import server/verbs { Verbs }
+import ./access { Supervisor }
+import ./calendar
+import ./listing { Entry }
+
+pub fn add_routes(edit router: http.Router<Text>) {
+  router.stream("GET /reports/leaks.csv", send_list)
+}
+
+type Status = open | overdue | repaired
+
+data Line is csv.Csv {
+  leak: Int,
+  segment: Text,
+  crew: Text,
+  location: Text,
+  found_on: Date,
+  found_grade: Int,
+  graded_on: Date,
+  grade: Int,
+  deadline: Date,
+  repaired_on: Date?,
+  status: Status,
+}
+
+fn Line.of(entry: Entry, today: Date) -> Line {
+  standing = entry.standing
+  Line {
+    leak: entry.id,
+    segment: entry.segment,
+    crew: entry.crew,
+    location: entry.location,
+    found_on: standing.found_on,
+    found_grade: standing.found_grade,
+    graded_on: standing.graded_on,
+    grade: standing.grade,
+    deadline: standing.deadline,
+    repaired_on: standing.repaired_on,
+    status: if standing.repaired_on is not none {
+      :repaired
+    } else if standing.is_overdue(today) {
+      :overdue
+    } else {
+      :open
+    },
+  }
+}
+
+// Without it, Excel shows letters outside ASCII wrongly.
+const byte_order_mark: Str = "\u{feff}"
+
+// The list only ever grows, so it's streamed. sheets.download would hold all of it in memory.
+fn send_list(by: Supervisor, edit out: http.Stream) {
+  today = calendar.today()
+  leaks = access.leaks(by.caller).read_only()
+  ids = listing.ids(leaks, listing.as_recorded())
+  rows = listing.entries(leaks, access.segments(by.caller).read_only())
+  file = http.bytes(200, sheets.content_type, []).as_attachment("leaks-{today}.csv")
+
+  out.send_with(file, to => {
+    var sheet = csv.Writer.for_people(',')
+    sheet.write_header<Line>()
+    to.add("{byte_order_mark}{sheet.take_text()}")
+    listing.each_batch(rows, ids, batch => {
+      for entry in batch {
+        sheet.write_record(Line.of(entry, today)) catch _ { panic("each field fits in a cell") }
+      }
+
+      to.add(sheet.take_text())
+    })
+  })
+}
