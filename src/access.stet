@@ -144,3 +144,21 @@ Visits is tables.Shared {
 pub fn visits(caller: SignedIn<Text>) -> Writable<Visits, Everyone> {
   Visits.rows().where("leak_id in (select leak.id from {leaks(caller)})")
 }
+
+// ## The morning run
+
+// `recipient` has the supervisor's account, or no row if they have no crew.
+pub data SummaryScope { recipient: Rows<Accounts>, segments: Rows<Segments>, leaks: Rows<Leaks> }
+
+// This has no caller, so package.stet lets only morning.stet use it.
+pub fn for_summary(supervisor_id: Int) -> SummaryScope {
+  own_crews = crews().where("supervisor_id = {supervisor_id}")
+  own_segments = Segments.rows().read_only().where("crew_id in (select crew.id from {own_crews})")
+  SummaryScope {
+    recipient: Accounts.rows()
+      .read_only()
+      .where("id in (select crew.supervisor_id from {own_crews})"),
+    leaks: Leaks.rows().read_only().where("segment_id in (select segment.id from {own_segments})"),
+    segments: own_segments,
+  }
+}

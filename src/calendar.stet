@@ -11,7 +11,9 @@ pub fn zone_from_settings() -> Zone {
     else fail settings.invalid("TIME_ZONE", "isn't set")
 }
 
-pub fn today() -> Date { settings.Given<Zone>.get().to_local(Clock.now()).date }
+pub fn local_zone() -> Frozen<Zone> { settings.Given<Zone>.get() }
+
+pub fn today() -> Date { local_zone().to_local(Clock.now()).date }
 
 // A date in a request. An earlier one is a slip, and Postgres has no year 0.
 pub type Day = Date where it.year >= 1900, "must be in 1900 or later"

@@ -2,6 +2,7 @@
 import server/db
 import server/db_rules
 import server/idempotency_sql
+import server/jobs_sql
 
 pub type Migrations {}
 
@@ -122,5 +123,6 @@ pub Migrations is db.Schema {
       "index_open_leaks",
       "create index open_leak_by_deadline on leak (deadline) where repaired_on is null",
     ),
+    jobs_sql.create_calls_table,
   ]
 }

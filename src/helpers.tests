@@ -4,7 +4,7 @@ import json
 import keys { FakeKeys }
 import sql
 import server/db { Schema }
-import server/scenarios { TestClient, as_user }
+import server/scenarios { TestClient, as_user, mail_relay_address }
 import server/test_db
 import ./database
 import ./intervals { Count, Interval, Unit }
@@ -18,7 +18,16 @@ pub fn test_keys() -> FakeKeys {
 }
 
 pub fn with_server(scene: fn()) {
-  test_db.run(main.main, database.Migrations.steps, settings: ["TIME_ZONE=America/Chicago"], scene)
+  test_db.run(
+    main.main,
+    database.Migrations.steps,
+    settings: [
+      "TIME_ZONE=America/Chicago",
+      "SMTP={mail_relay_address("smtp")}",
+      "MAIL_FROM=leaks@gas.example",
+    ],
+    scene,
+  )
 }
 
 // Sends a statement straight to the database, as a faulty route or another program might.

@@ -16,12 +16,15 @@ import ./database
 import ./filing
 import ./grades
 import ./leaks
+import ./morning { Mailer }
 import ./report
 import ./segments
 import ./surveys
 import ./visits
 
-fn add_routes(edit router: http.Router<Text>) {
+fn add_routes(edit router: http.Router<Text>, mailer: Mailer) {
+  from mailer
+
   accounts.add_routes(edit router)
   grades.add_routes(edit router)
   crews.add_routes(edit router)
@@ -31,6 +34,8 @@ fn add_routes(edit router: http.Router<Text>) {
   visits.add_routes(edit router)
   report.add_routes(edit router)
   filing.add_routes(edit router)
+  router.background(morning.run_daily)
+  router.background(() => morning.run_jobs(mailer))
   router.health("/healthz", () => true)
 }
 
@@ -49,6 +54,7 @@ pub fn main() {
 
   // Check the settings first, since a migration can't be undone.
   http_config.validate(host)
+  _ = Mailer.from_settings()
 
   // Transactions behave as if they ran one at a time, across all copies of the server. So what a
   // handler has checked is still true when it commits.
@@ -58,6 +64,7 @@ pub fn main() {
   // Up to four cores serve requests. They share what's created above, and the database's
   // connections. Each has its own copy of anything that's created inside this call.
   cores.each(config.core_count(port), _ => {
+    mailer = Mailer.from_settings()
     with Db = opened, settings.Given = settings.give(local_zone) {
       http.serve(
         host,
@@ -65,7 +72,7 @@ pub fn main() {
         http_config,
         request => access.sign_in(request, admin_token),
         http.json_errors,
-        add_routes,
+        router => add_routes(edit router, mailer),
       )
     }
   })
