@@ -5,6 +5,7 @@ import json { Json }
 import keys
 import sql { Everyone, Row, Rows, Writable }
 import server/auth
+import server/credentials
 import server/http { SignedIn, Staff }
 import server/row_ids
 import server/tables
@@ -33,6 +34,8 @@ const admin_id: Str = "1"
 
 data TokenOwner is Row { id: Int, role: Role }
 
+pub const token_cookie: Str = "token"
+
 // The first admin's token is a setting. Every other is stored, as its hash.
 pub fn sign_in(request: http.SignInRequest, admin_token: keys.Key) -> auth.SignIn<Text> {
   proof = auth.verify_key("ADMIN_TOKEN", request.bearer(), admin_token) catch e {
@@ -43,10 +46,26 @@ pub fn sign_in(request: http.SignInRequest, admin_token: keys.Key) -> auth.SignI
     return auth.by_proof_lookup(proof, _ => :found(copy admin_id, Int(Role.admin)))
   }
 
-  auth.by_hash(request.bearer(), hash => {
-    owner = Accounts.whole().find_by_token<TokenOwner>("token_hash", hash) else return :unknown
+  if request.bearer() is none and request.cookie(token_cookie) is some(token) {
+    return auth.restrict_to_routes_of_kind("browser", by_stored_token(token))
+  }
+
+  by_stored_token(request.bearer())
+}
+
+fn by_stored_token(token: credentials.Unverified?) -> auth.SignIn<Text> {
+  auth.by_hash(token, hash => {
+    owner = owner_of(hash) else return :unknown
     :found("{owner.id}", Int(owner.role))
   })
+}
+
+fn owner_of(token_hash: [u8; 32]) -> TokenOwner? {
+  Accounts.whole().find_by_token<TokenOwner>("token_hash", token_hash)
+}
+
+pub fn is_supervisors_token(hash: [u8; 32]) -> Bool {
+  owner_of(hash) is some(owner) and Int(owner.role) >= Int(Role.supervisor)
 }
 
 // ## Accounts

@@ -10,6 +10,7 @@ import server/db { Db, Tx }
 import server/http
 import ./access { Role }
 import ./accounts
+import ./browser
 import ./calendar
 import ./crews
 import ./database
@@ -32,8 +33,14 @@ fn add_routes(edit router: http.Router<Text>, mailer: Mailer) {
   surveys.add_routes(edit router)
   leaks.add_routes(edit router)
   visits.add_routes(edit router)
-  report.add_routes(edit router)
-  filing.add_routes(edit router)
+  browser.add_routes(edit router)
+
+  // A bearer token has no kind, which is written "_".
+  router.with(http.Options { caller_kinds: ["_", "browser"] }, reports => {
+    report.add_routes(edit reports)
+    filing.add_routes(edit reports)
+  })
+
   router.background(morning.run_daily)
   router.background(() => morning.run_jobs(mailer))
   router.health("/healthz", () => true)

@@ -5,14 +5,13 @@ import server/http
 import server/page
 import server/verbs { Verbs }
 import ./access { Supervisor }
+import ./browser { head }
 import ./calendar
 import ./listing { Entry }
 
 pub fn add_routes(edit router: http.Router<Text>) {
   router.stream("GET /reports/overdue", send_report)
 }
-
-const head: Html = embed "head.html"
 
 fn send_report(by: Supervisor, edit out: http.Stream) {
   today = calendar.today()
@@ -25,7 +24,8 @@ fn send_report(by: Supervisor, edit out: http.Stream) {
     to.add_now("""
       {head}<title>Overdue leaks on {today}</title>
       <h1>Overdue leaks on {today}</h1>
-      <p>{total}, with the worst grade first and then the longest overdue.</p>
+      <p>{total}, with the worst grade first and then the longest overdue.
+      <a href="/reports/leaks.csv">Download every leak as CSV</a></p>
       <table><thead><tr>
       <th class="narrow">Leak</th><th class="narrow">Grade</th><th class="narrow">Deadline</th>
       <th class="narrow">Days overdue</th><th>Crew</th><th>Segment</th><th>Location</th>
