@@ -106,7 +106,9 @@ fn set_up_crew(name: Str) -> Customer {
     _ = surveyor.post("/leaks/{id}/regrade", `{"grade":2}`)
   }
 
-  _ = surveyor.post("/leaks/{new_leak(crew, segment, 1, "2027-01-10")}/repair", `{}`)
+  repaired = new_leak(crew, segment, 1, "2027-01-10")
+  _ = surveyor.post("/leaks/{repaired}/repair", `{"repaired_on":"2027-01-10"}`)
+  _ = admin().patch("/accounts/{crew.surveyor.id}", "\{\"crew_id\":{crew.id}}")
   Customer {
     people: [surveyor],
     staff: [admin(), crew.supervisor.client],
@@ -133,6 +135,7 @@ test "each route keeps crews apart" {
   access_test.run(with_server, set_up_crew, [
     :shared("GET /grades"),
     :shared("GET /crews"),
+    :shared("GET /sign-in"),
     :shared_input("POST /sign-in", "token"),  // A token signs in whoever has it.
   ])
 }

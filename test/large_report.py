@@ -1,0 +1,95 @@
+#!/usr/bin/env python3
+"""Records 60,000 overdue leaks through two copies of the built server, and reads both reports."""
+import csv
+import io
+import json
+import os
+import re
+import subprocess
+import time
+import urllib.request
+from concurrent.futures import ThreadPoolExecutor
+
+TOKEN = "a token for this script alone"
+SEGMENTS, LEAKS_EACH = 30, 2000  # That many leaks nearly fill a request.
+PORTS = [int(os.environ["PORT"]), int(os.environ["PORT"]) + 1]
+
+
+def send(method, path, body=None, copy=0):
+    request = urllib.request.Request(
+        f"http://127.0.0.1:{PORTS[copy % 2]}{path}",
+        method=method,
+        data=None if body is None else json.dumps(body, separators=(",", ":")).encode(),
+        headers={"authorization": f"Bearer {TOKEN}", "content-type": "application/json"},
+    )
+    return urllib.request.urlopen(request, timeout=60)
+
+
+def call(*args, **named):
+    with send(*args, **named) as reply:
+        return json.load(reply)
+
+
+def wait_until_up(copy):
+    for _ in range(600):
+        try:
+            return send("GET", "/healthz", copy=copy).close()
+        except OSError:
+            time.sleep(0.1)
+    raise SystemExit("the server didn't start")
+
+
+def set_up():
+    for grade, days in [(1, 0), (2, 30), (3, 180)]:
+        call("PUT", f"/grades/{grade}", {"interval": {"count": days, "unit": "days"}})
+    sue = call("POST", "/accounts", {"name": "Sue", "role": "supervisor", "email": "s@gas.example"})
+    crew = call("POST", "/crews", {"name": "North", "supervisor_id": sue["id"]})
+    yearly = {"count": 12, "unit": "months"}
+    return [
+        call("POST", "/segments", {"name": f"Main {n}", "crew_id": crew["id"], "interval": yearly})["id"]
+        for n in range(SEGMENTS)
+    ]
+
+
+def survey(segment):
+    leaks = [{"grade": 1 + n % 3, "location": f"#{n}"} for n in range(LEAKS_EACH)]
+    body = {"surveyed_on": "2020-01-01", "leaks": leaks}
+    return call("POST", f"/segments/{segment}/surveys", body, copy=segment)["leaks"]
+
+
+def check():
+    with ThreadPoolExecutor(4) as pool:
+        leaks = [leak for found in pool.map(survey, set_up()) for leak in found]
+    assert len(leaks) == SEGMENTS * LEAKS_EACH
+    worst_first = [leak["id"] for leak in sorted(leaks, key=lambda leak: (leak["grade"], leak["id"]))]
+
+    # The last leak becomes one of the worst while the page is on its way, and is still listed once.
+    with send("GET", "/reports/overdue") as reply:
+        assert reply.headers["transfer-encoding"] == "chunked"
+        page = reply.read(1000)
+        call("POST", f"/leaks/{worst_first[-1]}/regrade", {"grade": 1, "graded_on": "2020-01-01"}, copy=1)
+        page = (page + reply.read()).decode()
+    assert [int(found) for found in re.findall(r"<tr><td>(\d+)", page)] == worst_first
+    assert "End of the report: 60,000 overdue leaks." in page
+
+    call("POST", f"/leaks/{worst_first[0]}/repair", {})
+    with send("GET", "/reports/leaks.csv") as reply:
+        rows = list(csv.DictReader(io.StringIO(reply.read().decode("utf-8-sig"))))
+    assert [int(row["leak"]) for row in rows] == sorted(worst_first)
+    assert [int(row["leak"]) for row in rows if row["status"] != "overdue"] == [worst_first[0]]
+
+
+settings = {"ADMIN_TOKEN": TOKEN, "TIME_ZONE": "UTC", "SMTP": "log", "MAIL_FROM": "leaks@gas.example"}
+servers = [
+    subprocess.Popen([os.environ["PROGRAM"]], env={**os.environ, **settings, "PORT": str(port)})
+    for port in PORTS
+]
+try:
+    wait_until_up(0)
+    wait_until_up(1)
+    check()
+finally:
+    for server in servers:
+        server.terminate()
+    for server in servers:
+        server.wait()
