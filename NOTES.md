@@ -13,3 +13,18 @@
 5. No surveyed segment goes without a next survey date.
 6. Each morning, every crew's supervisor is mailed a summary of their own crews' overdue leaks.
 7. A surveyor sees and changes only the segments and leaks of their own crew.
+
+## Other rules
+- A deadline is a day, and a leak is overdue from the midnight that ends it. An interval in months that lands past the end of a month ends on its last day.
+- Grades are numbered from 1 to 99, and there are none until an admin sets them. An interval is at most 9,999 days or months, and a segment's is at least a day.
+- Work can be entered late under its real day, back to 1900. A leak's visits have to be entered in order, but surveys needn't be.
+- A repair can't be undone. A leak that comes back, or was closed by mistake, is recorded as a new one.
+- A segment that has never been surveyed has no next date, and counts as due. Only such a segment can be deleted.
+- Changing a segment's interval moves its next date. Giving it to another crew takes its surveys and leaks along, in the reports and the filing too.
+- No two segments, and no two crews, have the same name. A name is one line of up to 100 characters, a location is one of up to 500, and a request is at most 64 KiB.
+- A report lists the leaks that belonged in it when it was asked for. One that's regraded or repaired while it's being sent keeps its place, and may show its newer details.
+- The CSV has every leak of every year. Text that a spreadsheet would run or change gets a `'` in front.
+- The morning mail is sent even if nothing is overdue. It counts overdue leaks by crew and grade, and lists the worst 20, as they are when it's sent.
+- A missed morning run is made once, when the server next starts. A mail that can't be sent is tried until the next morning's replaces it, unless the relay refuses it for good, which is logged. A crash can send one twice.
+- An account's role never changes. Revoking its token ends its access, but a supervisor is mailed until their crews are given to another.
+- A browser stays signed in for 12 hours, and only to the reports. ADMIN_TOKEN doesn't work there.
