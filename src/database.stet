@@ -124,5 +124,78 @@ pub Migrations is db.Schema {
       "create index open_leak_by_deadline on leak (deadline) where repaired_on is null",
     ),
     jobs_sql.create_calls_table,
+    // The database works each date out again by its own calendar, so no route can save a wrong one.
+    db.step(
+      "create_end_of_interval",
+      """
+        create function end_of_interval(start date, n integer, unit text) returns date
+        language sql immutable
+        return case unit
+          when 'days' then start + n
+          when 'months' then (start + make_interval(months => n))::date
+        end
+        """,
+    ).ignorable(),
+    // These two are plain triggers because db_rules would have all the writers of a grade take
+    // turns, which made surveys up to five times slower. They needn't take turns: a write that
+    // overlaps a change to its grade's interval just counts as the earlier of the two. They raise
+    // the code that db_rules does, so that the call gets a 500 and the log names the rule.
+    db.step(
+      "check_new_leaks",
+      """
+        create function check_new_leaks() returns trigger language plpgsql as $$
+        begin
+          if exists (
+            select 1 from added join grade on grade.number = added.grade
+            where added.deadline
+              is distinct from end_of_interval(added.found_on, interval_count, interval_unit))
+          then
+            raise using errcode = '23R01', constraint = 'new_leak_has_its_grades_deadline';
+          end if;
+          if exists (
+            select 1 from (select distinct segment_id, survey_id, found_on from added) finding
+            where found_on <> (
+              select surveyed_on from survey
+              where survey.segment_id = finding.segment_id and survey.id = finding.survey_id))
+          then
+            raise using errcode = '23R01', constraint = 'leak_is_found_on_its_surveys_day';
+          end if;
+          return null;
+        end $$;
+        create trigger check_new_leaks after insert on leak referencing new table as added
+          for each statement execute function check_new_leaks()
+        """,
+    ).ignorable(),
+    db.step(
+      "check_rises",
+      """
+        create function check_rise() returns trigger language plpgsql as $$
+        begin
+          if new.deadline <> least(old.deadline, (
+            select end_of_interval(new.graded_on, interval_count, interval_unit)
+            from grade where number = new.grade))
+          then
+            raise using errcode = '23R01', constraint = 'rise_resets_the_deadline';
+          end if;
+          return null;
+        end $$;
+        create trigger check_rise after update on leak
+          for each row when (new.grade < old.grade) execute function check_rise()
+        """,
+    ).ignorable(),
+    // Without these, a deadline could be counted from the wrong day or grade.
+    db_rules.on_insert(
+      "new_leak_has_had_no_visit",
+      "leak",
+      "new.graded_on = new.found_on and new.grade = new.found_grade and new.repaired_on is null",
+    ).ignorable(),
+    db_rules.on_update(
+      "leak_keeps_its_history",
+      "leak",
+      """
+        new.survey_id = old.survey_id and new.found_on = old.found_on
+          and new.found_grade = old.found_grade and new.graded_on >= old.graded_on
+        """,
+    ).ignorable(),
   ]
 }

@@ -1,5 +1,6 @@
 // What the tests of the routes share. They run the real server beside an empty database, on a
 // simulated network and clock that starts on 2027-03-01 at 09:00 UTC.
+import error
 import json
 import keys { FakeKeys }
 import sql
@@ -31,14 +32,21 @@ pub fn with_server(scene: fn()) {
 }
 
 // Sends a statement straight to the database, as a faulty route or another program might.
-pub fn is_refused_by(rule: Str, statement: Sql) -> Bool {
+fn refusal_of(statement: Sql) -> error.Error? {
   with db.Pool = db.new_pool(), db.Db = test_db.of_scene() {
-    db.transaction(tx => tx.execute(db.unchecked(statement))) catch e {
-      return if e.cause is :foreign_key(name) { name == rule } else { "{e}".contains(rule) }
-    }
+    db.transaction(tx => tx.execute(db.unchecked(statement))) catch e { return e }
   }
 
-  false
+  none
+}
+
+pub fn is_accepted(statement: Sql) -> Bool { refusal_of(statement) is none }
+
+// A broken rule is the server's bug, so it has to be a 500, and not be blamed on the caller.
+pub fn is_refused_by(rule: Str, statement: Sql) -> Bool {
+  refusal = refusal_of(statement) else return false
+  if refusal.cause is :foreign_key(name) { return name == rule }
+  refusal.status == 500 and "{refusal}".contains(rule)
 }
 
 pub fn with_token(name: Str, token: Str) -> TestClient {

@@ -77,8 +77,12 @@ test "the database refuses to move a deadline wrongly, or to reopen a leak" {
   with_server(() => {
     ann = crew_with_mild_leak().surveyor.client
     rule = "deadline_moves_only_on_a_rise"
-    expect is_refused_by(rule, "update leak set grade = 2, deadline = deadline + 1")
+    expect is_refused_by(rule, "update leak set deadline = deadline + 1")
     expect is_refused_by(rule, "update leak set deadline = deadline - 1")
+    expect is_refused_by(
+      "rise_resets_the_deadline",
+      "update leak set grade = 2, deadline = deadline + 1",
+    )
 
     _ = ann.post("/leaks/1/repair", `{}`)
     expect is_refused_by("repair_is_final", "update leak set repaired_on = null")
