@@ -197,5 +197,20 @@ pub Migrations is db.Schema {
           and new.found_grade = old.found_grade and new.graded_on >= old.graded_on
         """,
     ).ignorable(),
+    db_rules.always(
+      "next_date_follows_latest_survey",
+      "segment",
+      """
+        last_surveyed_on is not distinct from
+            (select max(surveyed_on) from survey where segment_id = segment.id)
+          and next_survey_on is not distinct from case interval_unit
+            when 'days' then last_surveyed_on + interval_count
+            when 'months' then (last_surveyed_on + make_interval(months => interval_count))::date
+          end
+        """,
+    ).ignorable(),
+    // Its leaks' deadlines were counted from that day.
+    db_rules.on_update("survey_keeps_its_day", "survey", "new.surveyed_on = old.surveyed_on")
+      .ignorable(),
   ]
 }

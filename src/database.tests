@@ -3,11 +3,12 @@ import json
 import keys
 import sql
 import time { Date }
+import server/db { Schema }
 import server/scenarios
 import server/test_db
 import ./helpers {
   admin, is_accepted, is_refused_by, new_crew, new_leak, new_segment, set_grade, set_usual_grades,
-  test_keys, with_server,
+  test_keys, with_server, with_server_on,
 }
 import ./intervals { Interval }
 
@@ -95,6 +96,33 @@ test "the database keeps how a leak was found, and the order of its visits" {
   })
 }
 
+test "the database takes a next survey date only if it's the interval after the latest survey" {
+  with_mild_leak(() => {
+    rule = "next_date_follows_latest_survey"
+    expect is_refused_by(rule, "update segment set next_survey_on = '2028-01-11'")
+    expect is_refused_by(rule, "update segment set next_survey_on = '2028-01-09'")
+    expect is_refused_by(rule, "update segment set interval_count = 6")
+    expect is_refused_by(rule, "update segment set interval_unit = 'days'")
+    expect is_accepted("update segment set interval_unit = 'days', next_survey_on = '2027-01-22'")
+
+    // The dates agree with each other, but there was no survey on that day.
+    invented: Sql = "last_surveyed_on = '2027-02-10', next_survey_on = '2027-02-22'"
+    expect is_refused_by(rule, "update segment set {invented}")
+
+    add: Sql = "insert into survey (segment_id, surveyed_by, surveyed_on)"
+    expect is_refused_by(rule, "{add} values (1, 1, '2027-01-11')")
+    expect is_accepted("{add} values (1, 1, '2027-01-09')")
+    expect is_refused_by(
+      "survey_keeps_its_day",
+      "update survey set surveyed_on = '2027-01-08' where surveyed_on = '2027-01-09'",
+    )
+
+    // One that has never been surveyed has to count as due.
+    expect new_segment(new_crew("south"), "Oak St") == 2
+    expect is_refused_by(rule, "update segment set next_survey_on = '2030-01-01' where id = 2")
+  })
+}
+
 // If they ever disagreed, the database would refuse a leak that was reported rightly.
 test "the database and the server end an interval on the same day" {
   with_server(() => {
@@ -115,5 +143,27 @@ test "the database and the server end an interval on the same day" {
       interval = json.decode<Interval>("\{\"count\":{n},\"unit\":\"{unit}\"}")
       expect "{interval.after(Date.parse(start) else panic("that's a date"))}" == end
     }
+  })
+}
+
+// The leak was found when grade 3 allowed a year, so its deadline isn't what a new one's would be.
+const older_rows: Sql = """
+  insert into grade values (2, 30, 'days'), (3, 6, 'months');
+  insert into account (name, role, email) values ('sue', 'supervisor', 'sue@gas.example');
+  insert into crew (name, supervisor_id) values ('north', 2);
+  insert into segment (name, crew_id, interval_count, interval_unit, last_surveyed_on, next_survey_on)
+    values ('Elm St', 1, 6, 'months', '2026-08-31', '2027-02-28'), ('Oak St', 1, 9, 'days', null, null);
+  insert into survey (segment_id, surveyed_on, surveyed_by) values (1, '2026-08-31', 1);
+  insert into leak (segment_id, survey_id, location, found_on, found_grade, graded_on, grade, deadline)
+    values (1, 1, 'No. 5', '2026-08-31', 3, '2026-08-31', 3, '2027-08-31')
+  """
+
+test "rows from before the database checked dates are kept, and can still be changed" {
+  first_release = Migrations.steps[..15]
+  with_server_on(first_release, [older_rows], () => {
+    expect admin().post("/leaks/1/regrade", `{"grade":3}`).text_at("deadline") == "2027-08-31"
+    expect admin().post("/leaks/1/regrade", `{"grade":2}`).text_at("deadline") == "2027-03-31"
+    expect admin().post("/segments/1/surveys", `{}`).status() == 201
+    expect is_refused_by("next_date_follows_latest_survey", "update segment set interval_count = 1")
   })
 }

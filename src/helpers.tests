@@ -18,15 +18,19 @@ pub fn test_keys() -> FakeKeys {
   FakeKeys.with_keys([("DATABASE_URL", "".bytes), ("ADMIN_TOKEN", admin_token.bytes)])
 }
 
-pub fn with_server(scene: fn()) {
+pub fn with_server(scene: fn()) { with_server_on(database.Migrations.steps, [], scene) }
+
+// The database has had `migrations` and then `inserts`, and the server runs any other migrations.
+pub fn with_server_on(migrations: [db.Step], inserts: [Sql], scene: fn()) {
   test_db.run(
     main.main,
-    database.Migrations.steps,
+    migrations,
     settings: [
       "TIME_ZONE=America/Chicago",
       "SMTP={mail_relay_address("smtp")}",
       "MAIL_FROM=leaks@gas.example",
     ],
+    inserts: inserts,
     scene,
   )
 }
