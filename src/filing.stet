@@ -29,6 +29,9 @@ data Line is csv.Csv {
 }
 
 fn Line.of(entry: Entry, today: Date) -> Line {
+  claim (result.status == :overdue) == entry.standing.is_overdue(today)
+  claim (result.status == :repaired) == (entry.standing.repaired_on is not none)
+
   standing = entry.standing
   Line {
     leak: entry.id,
@@ -58,7 +61,7 @@ const byte_order_mark: Str = "\u{feff}"
 fn send_list(by: Supervisor, edit out: http.Stream) {
   today = calendar.today()
   leaks = access.leaks(by.caller).read_only()
-  ids = listing.ids(leaks, listing.as_recorded())
+  ids = listing.ids_as_recorded(leaks)
   rows = listing.entries(leaks, access.segments(by.caller).read_only())
   file = http.bytes(200, sheets.content_type, []).as_attachment("leaks-{today}.csv")
 

@@ -1,7 +1,6 @@
 // Reads long lists of leaks, with the names that a person needs to find them.
 import sql { Row, Rows }
 import tasks
-import time { Date }
 import server/db
 import ./access { Leaks, Segments }
 import ./standing { Standing }
@@ -16,21 +15,15 @@ pub fn entries(leaks: Rows<Leaks>, segments: Rows<Segments>) -> Rows<Entry> {
     """
 }
 
-// This is Standing.is_overdue, for the database to pick by.
-pub fn overdue(leaks: Rows<Leaks>, today: Date) -> Rows<Leaks> {
-  leaks.where("repaired_on is null and deadline < {today}")
-}
-
 pub type Order {}
 
 pub fn worst_first() -> sql.Fragment<Order> { "grade, deadline, id" }
-pub fn as_recorded() -> sql.Fragment<Order> { "id" }
 
-// A list is settled by reading all of its ids at one moment. Paging by grade and deadline instead
-// would drop or repeat a leak that was regraded while the list was being sent.
-pub fn ids(leaks: Rows<Leaks>, order: sql.Fragment<Order>) -> List<Int> {
+// A list is settled by reading all of its ids at one moment, here or in overdue.ids. Paging by
+// grade and deadline instead would drop or repeat a leak that was regraded while it was being sent.
+pub fn ids_as_recorded(leaks: Rows<Leaks>) -> List<Int> {
   var ids = List<Int>()
-  db.each_batch("select id from {leaks} order by {order}", (batch: List<Int>) => ids.extend(batch))
+  db.each_batch("select id from {leaks} order by id", (batch: List<Int>) => ids.extend(batch))
   ids
 }
 

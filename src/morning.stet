@@ -54,18 +54,16 @@ data Recipient is Row { name: Text, email: Text? }
 // Each try reads everything afresh, so a late mail is still right, and goes by who has the crew
 // now.
 fn send_summary(mailer: Mailer, supervisor_id: Int) {
-  scope = access.for_summary(supervisor_id)
-  (recipient, overdue) = db.snapshot(
-    tx => (
-      tx.one<Recipient>("select name, email from {scope.recipient}"),
-      Summary.read(edit tx, scope.leaks, scope.segments, calendar.today()),
-    )
-  )
+  // A mail never goes by the day of its run, which may have passed.
+  claim before Summary.read(_, _, day) { calendar.today returned day }
 
+  scope = access.for_summary(supervisor_id)
+  recipient = db.one<Recipient>("select name, email from {scope.recipient}")
   Recipient { name, email } = recipient else return  // They no longer have a crew.
   address = smtp.Address.parse(email else panic("the database gives each supervisor an address"))
     else fail jobs.give_up(error.other("a supervisor's address isn't valid"))
 
+  overdue = Summary.read(scope.leaks, scope.segments, calendar.today())
   message = smtp.Mail {
     sender: mailer.sender,
     to: [smtp.Mailbox { name, address }],

@@ -79,6 +79,26 @@ test "a long summary lists the worst and counts the rest" {
   })
 }
 
+test "a summary that's read in several batches counts each overdue leak once" {
+  with_server(() => {
+    set_usual_grades()
+    north = new_crew("north")
+    path = "/segments/{new_segment(north, "Elm St")}/surveys"
+
+    // Of these, only those of grade 1 are overdue. Those of grade 2 are due today.
+    findings = List.filled_by(2000, i => "\{\"grade\":{1 + i % 2},\"location\":\"x\"}").join(",")
+    expect admin().post(path, "\{\"surveyed_on\":\"2027-01-30\",\"leaks\":[{findings}]}").status()
+      == 201
+
+    since = checkpoint()
+    move_clock(until_six)
+    lines = lines_of_mail(since, "north")
+    expect lines[..4]
+      == ["Your crews have 1,000 overdue leaks on 2027-03-01.", "", "north: 1000 of grade 1", ""]
+    expect lines.last() == "The overdue report has 980 more."
+  })
+}
+
 test "a run that's missed while the server is off is made when it starts" {
   with_server(() => {
     _ = new_crew("north")

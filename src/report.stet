@@ -8,15 +8,21 @@ import ./access { Supervisor }
 import ./browser { head }
 import ./calendar
 import ./listing { Entry }
+import ./overdue
 
 pub fn add_routes(edit router: http.Router<Text>) {
   router.stream("GET /reports/overdue", send_report)
 }
 
 fn send_report(by: Supervisor, edit out: http.Stream) {
+  // The page lists just the leaks that were found to be overdue today.
+  claim before listing.each_batch(_, listed, _) {
+    any overdue.ids(_, day) returned found { listed == found and calendar.today returned day }
+  }
+
   today = calendar.today()
   leaks = access.leaks(by.caller).read_only()
-  ids = listing.ids(listing.overdue(leaks, today), listing.worst_first())
+  ids = overdue.ids(leaks, today)
   rows = listing.entries(leaks, access.segments(by.caller).read_only())
   total = ids.size.with_noun("overdue leak", "overdue leaks")
 

@@ -26,6 +26,18 @@ test "a leak is in the report from the local midnight after its deadline until i
   })
 }
 
+test "leaks that are due today are read, but aren't reported, however many there are" {
+  with_server(() => {
+    set_usual_grades()
+    north = new_crew("north")
+    elm = new_segment(north, "Elm St")
+    findings = List.filled(2000, `{"grade":1,"location":"x"}`).join(",")
+    expect admin().post("/segments/{elm}/surveys", "\{\"leaks\":[{findings}]}").status() == 201
+    late = new_leak(north, elm, 2, "2027-01-29")
+    expect reported_ids() == [late]
+  })
+}
+
 test "any supervisor gets every crew's overdue leaks, worst first" {
   with_server(() => {
     set_usual_grades()

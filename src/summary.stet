@@ -1,48 +1,77 @@
 // What a supervisor's morning mail says.
-import sql { Row }
+import sql { Rows }
 import time { Date }
-import server/db { Tx }
+import unicode
+import server/db
 import ./access { Leaks, Segments }
 import ./listing { Entry }
+import ./overdue
 
 // A mail lists this many leaks, and counts the rest.
 const max_listed = 20
 
-data Tally is Row { crew: Text, grade: Int, leaks: Int }
+data Group { crew: Text, grade: Int }
 
-pub type Summary { today: Date, tallies: List<Tally>, worst: List<Entry> }
-
-// Works out which of `leaks` are overdue.
-pub fn Summary.read(
-  edit tx: Tx,
-  leaks: sql.Rows<Leaks>,
-  segments: sql.Rows<Segments>,
+pub type Summary {
   today: Date,
-) -> Summary {
-  rows = listing.entries(listing.overdue(leaks, today), segments)
-  tallies = tx.all<Tally>("""
-    select crew, grade, count(*) as leaks from {rows} entry
-    group by crew, grade order by crew, grade
-    """)
-  worst = tx.all<Entry>("""
-    select * from {rows} entry order by {listing.worst_first()} limit {max_listed}
-    """)
+  total: Int = 0,
+  tallies: Map<Group, Int> = Map(),
+  worst: List<Entry> = [],
+}
+  // Each leak in the total is counted under a crew and a grade, and is listed if there's room.
+  claim @total == @tallies.values().sum()
+  claim @worst.size == min(@total, max_listed)
 
-  Summary { today, tallies, worst }
+  // A leak that's repaired, or still has time, is never listed.
+  claim every entry in @worst { entry.standing.is_overdue(@today) }
+
+// Works out which of `leaks` are overdue, as they all stood at one moment.
+pub fn Summary.read(leaks: Rows<Leaks>, segments: Rows<Segments>, today: Date) -> Summary {
+  claim if succeeds { result.today == today }
+
+  rows = listing.entries(overdue.candidates(leaks, today), segments)
+  var summary = Summary { today }
+  db.each_batch(
+    "select * from {rows} entry order by {listing.worst_first()}",
+    (batch: List<Entry>) => {
+      claim summary.today == (old summary).today
+      claim summary.total
+        == (old summary).total
+          + (old batch).count(entry => entry.standing.is_overdue(summary.today))
+
+      for entry in batch { summary.add(entry) }
+    },
+  )
+
+  summary
 }
 
-fn Summary.total(self) -> Int { @tallies.sum(tally => tally.leaks) }
+fn Summary.add(edit self, entry: Entry) {
+  claim every group: Group {
+    is_counted = entry.standing.is_overdue(@today)
+      and group.crew == entry.crew
+      and group.grade == entry.standing.grade
+    (@tallies.get(group) else 0)
+      == ((old @tallies).get(group) else 0) + if is_counted { 1 } else { 0 }
+  }
+
+  if not entry.standing.is_overdue(@today) { return }
+  @total += 1
+  @tallies.get_or_insert(Group { crew: entry.crew, grade: entry.standing.grade }, 0) += 1
+  if @worst.size < max_listed { @worst.push(entry) }
+}
 
 pub fn Summary.subject(self) -> Text {
-  "{@total().with_noun("overdue leak", "overdue leaks")} on {@today}"
+  "{@total.with_noun("overdue leak", "overdue leaks")} on {@today}"
 }
 
 pub fn Summary.body(self) -> Text {
   if @tallies.is_empty() { return "Your crews have no overdue leaks on {@today}.\n" }
 
   var text = "Your crews have {@subject()}.\n\n"
-  for tally in @tallies {
-    text.add("{tally.crew}: {tally.leaks} of grade {tally.grade}\n")
+  groups = @tallies.keys().sorted_by(group => (unicode.lower(group.crew), group.crew, group.grade))
+  for group in groups {
+    text.add("{group.crew}: {@tallies[group]} of grade {group.grade}\n")
   }
 
   text.add("\nWorst first:\n")
@@ -51,7 +80,7 @@ pub fn Summary.body(self) -> Text {
     text.add("{entry.segment}, {entry.location} ({entry.crew})\n")
   }
 
-  unlisted = @total() - @worst.size
+  unlisted = @total - @worst.size
   if unlisted > 0 { text.add("The overdue report has {unlisted} more.\n") }
   text
 }
