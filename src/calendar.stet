@@ -28,3 +28,13 @@ pub fn day_of_work(field: Str, given: Day?, today: Date) -> Date {
   if day > today { fail fields.invalid(field, "that day hasn't come yet") }
   day
 }
+
+// For a handler's claims: `day` is the one that the request gave, or else today.
+pub spec fn is_day_of_work(day: Date, given: Day?) -> Bool {
+  any today returned now { day == (given else now) }
+}
+
+// For claims about the whole server: the clock has been read, and `day` isn't after it.
+pub spec fn has_come(day: Date) -> Bool {
+  any today returned now { day <= now }
+}

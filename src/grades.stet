@@ -24,6 +24,9 @@ pub fn all(edit tx: Tx) -> List<Grade> {
 
 // Fails with 400 unless the number in a request is one of the utility's grades.
 pub fn pick(scale: [Grade], number: GradeNumber) -> Grade {
+  claim succeeds == scale.any(grade => grade.number == number)
+  claim if succeeds { result.number == number and scale.has(result) }
+
   scale.first_where(grade => grade.number == number)
     else fail fields.invalid("grade", "the utility hasn't set that grade")
 }

@@ -38,6 +38,8 @@ pub data LeakView is Json {
 }
 
 pub fn Leak.view(self, today: Date) -> LeakView {
+  claim result.standing == Flat(@standing) and result.is_overdue == @standing.is_overdue(today)
+
   LeakView {
     id: @id,
     segment_id: @segment_id,
@@ -73,6 +75,23 @@ pub fn add_findings(
   survey: surveys.Survey,
   findings: [Finding],
 ) -> List<Leak> {
+  // Each finding is saved, with its own place and grade, and is counted from the survey's day.
+  claim before Tx.insert_all<Leaks, sql.Everyone, NewLeak>(_, _, saved, _) {
+    saved.size == findings.size and any grades.all returned scale {
+      every i in 0..saved.size {
+        saved[i].location == findings[i].location
+          and saved[i].segment_id == survey.segment_id
+          and saved[i].survey_id == survey.id
+          and any grade in scale {
+            grade.number == findings[i].grade
+              and saved[i].standing == Standing.found(grade, survey.surveyed_on)
+          }
+      }
+    }
+  }
+
+  claim if succeeds { Tx.insert_all called }
+
   scale = grades.all(edit tx)
   new = findings.map(finding => NewLeak {
     segment_id: survey.segment_id,

@@ -4,11 +4,12 @@
 import cores
 import keys
 import settings
+import sql
 import system
 import server/config
 import server/db { Db, Tx }
 import server/http
-import ./access { Role }
+import ./access { Leaks, Role }
 import ./accounts
 import ./browser
 import ./calendar
@@ -16,12 +17,31 @@ import ./crews
 import ./database
 import ./filing
 import ./grades
-import ./leaks
+import ./leaks { Leak }
 import ./morning { Mailer }
 import ./report
+import ./schedule { Schedule }
 import ./segments
+import ./standing { Standing }
 import ./surveys
 import ./visits
+
+// These hold for every route, including any that's added later. The database checks a deadline
+// against the day that it's given, but can't tell whether that day has come.
+claim before Standing.regraded(_, to, day) inside db.change {
+  calendar.has_come(day) and any grades.all returned scale { scale.has(to) }
+}
+
+claim before Standing.repaired(_, day) inside db.change { calendar.has_come(day) }
+claim before Schedule.surveyed(_, day) inside db.change { calendar.has_come(day) }
+
+// A leak's record is only saved as it was read, with one regrade or one repair.
+claim before Tx.save<Leaks, sql.Everyone, Leak>(_, _, was, now) inside db.change {
+  Tx.find<Leak> returned some(was)
+    and now == Leak { ..was, standing: now.standing }
+    and (Standing.regraded(was.standing) returned now.standing
+      or Standing.repaired(was.standing) returned now.standing)
+}
 
 fn add_routes(edit router: http.Router<Text>, mailer: Mailer) {
   from mailer

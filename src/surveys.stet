@@ -12,6 +12,7 @@ import ./access
 import ./calendar { Day }
 import ./fields { Paging }
 import ./leaks { Finding, LeakView }
+import ./schedule { Schedule }
 import ./segments { Segment }
 
 pub fn add_routes(edit router: http.Router<Text>) {
@@ -36,6 +37,8 @@ fn record_survey(
   id: Int,
   new: NewSurvey,
 ) -> Created<Recorded> {
+  claim before Schedule.surveyed(_, day) { calendar.is_day_of_work(day, new.surveyed_on) }
+
   today = calendar.today()
   surveyed_on = calendar.day_of_work("surveyed_on", new.surveyed_on, today)
   segments.mark_surveyed(caller, edit tx, id, surveyed_on)

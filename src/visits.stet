@@ -6,7 +6,7 @@ import time { Date }
 import server/db { Page, Tx }
 import server/http { SignedIn }
 import server/verbs { Verbs }
-import ./access
+import ./access { Leaks }
 import ./calendar { Day }
 import ./fields { Paging }
 import ./grades { GradeNumber }
@@ -37,9 +37,21 @@ fn list_visits(caller: SignedIn<Text>, edit tx: Tx, id: Int, paging: Paging) -> 
   tx.page<Visit>(access.visits(caller).read_only().where("leak_id = {id}"), "id", paging.page())
 }
 
+spec fn was_saved(standing: Standing) -> Bool {
+  any Tx.save<Leaks, sql.Everyone, Leak>(_, _, _, leak) returned _ { leak.standing == standing }
+}
+
 data Regrade is Json { grade: GradeNumber, graded_on: Day? }
 
 fn regrade(caller: SignedIn<Text>, edit tx: Tx, id: Int, sent: Regrade) -> LeakView {
+  claim before Standing.regraded(_, to, graded_on) {
+    to.number == sent.grade and calendar.is_day_of_work(graded_on, sent.graded_on)
+  }
+
+  claim if succeeds {
+    any Standing.regraded returned standing { was_saved(standing) }
+  }
+
   day = calendar.day_of_work("graded_on", sent.graded_on, calendar.today())
   grade = grades.pick(grades.all(edit tx), sent.grade)
   record_visit(caller, edit tx, id, standing => standing.regraded(grade, day))
@@ -48,6 +60,14 @@ fn regrade(caller: SignedIn<Text>, edit tx: Tx, id: Int, sent: Regrade) -> LeakV
 data Repair is Json { repaired_on: Day? }
 
 fn repair(caller: SignedIn<Text>, edit tx: Tx, id: Int, sent: Repair) -> LeakView {
+  claim before Standing.repaired(_, repaired_on) {
+    calendar.is_day_of_work(repaired_on, sent.repaired_on)
+  }
+
+  claim if succeeds {
+    any Standing.repaired returned standing { was_saved(standing) }
+  }
+
   day = calendar.day_of_work("repaired_on", sent.repaired_on, calendar.today())
   record_visit(caller, edit tx, id, standing => standing.repaired(day))
 }
