@@ -5,7 +5,7 @@ import json
 import keys { FakeKeys }
 import sql
 import server/db { Schema }
-import server/scenarios { TestClient, as_user, mail_relay_address }
+import server/scenarios { TestClient, as_user, becomes_true, last_as_reply, mail_relay_address }
 import server/test_db
 import ./database
 import ./intervals { Count, Interval, Unit }
@@ -109,4 +109,20 @@ pub fn reported_ids() -> List<Int> {
   expect report.status() == 200 and report.contains("End of the report")
   rows = report.body.split_text("<tr><td>").list()
   rows[1..].map(row => row.cut('<').0.to_int() else panic("a row begins with its leak's id"))
+}
+
+// A scene begins at 03:00 in Chicago.
+pub const until_six = 3h
+
+pub fn mails_to(since: scenarios.Checkpoint, name: Str) -> List<scenarios.Reply> {
+  since.outgoing_calls("MAIL {name}@gas.example").map(call => last_as_reply([call]))
+}
+
+pub fn gets_mail(since: scenarios.Checkpoint, name: Str, count: Int = 1) -> Bool {
+  becomes_true(15m, () => mails_to(since, name).size == count)
+}
+
+pub fn lines_of_mail(since: scenarios.Checkpoint, name: Str) -> List<Text> {
+  expect gets_mail(since, name)
+  mails_to(since, name)[0].body.lines().map(line => copy line)
 }

@@ -3,8 +3,8 @@ import time { Date }
 import server/access_test { Customer }
 import server/scenarios { kill, move_clock, start }
 import ./helpers {
-  admin, new_crew, new_leak, new_segment, reported_ids, set_grade, set_usual_grades, test_keys,
-  with_server,
+  add_person, admin, new_crew, new_leak, new_segment, reported_ids, set_grade, set_usual_grades,
+  test_keys, with_server,
 }
 
 with scenarios
@@ -109,8 +109,12 @@ fn set_up_crew(name: Str) -> Customer {
   repaired = new_leak(crew, segment, 1, "2027-01-10")
   _ = surveyor.post("/leaks/{repaired}/repair", `{"repaired_on":"2027-01-10"}`)
   _ = admin().patch("/accounts/{crew.surveyor.id}", "\{\"crew_id\":{crew.id}}")
+  spare = add_person("{name}-spare", "surveyor", crew.id)
   Customer {
     people: [surveyor],
+    leavers: [
+      (spare.client, admin().new_request("PATCH", "/accounts/{spare.id}", `{"crew_id":null}`)),
+    ],
     staff: [admin(), crew.supervisor.client],
     staff_only: [
       "/accounts/*",

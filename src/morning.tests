@@ -1,30 +1,15 @@
 import keys
 import server/scenarios {
-  becomes_true, checkpoint, consistently, kill, last_as_reply, move_clock, set_peer, start, wait,
+  becomes_true, checkpoint, consistently, kill, move_clock, set_peer, start, wait,
 }
 import server/test_db
 import ./helpers {
-  add_person, admin, new_crew, new_leak, new_segment, set_usual_grades, test_keys, with_server,
+  add_person, admin, gets_mail, lines_of_mail, mails_to, new_crew, new_leak, new_segment,
+  set_usual_grades, test_keys, until_six, with_server,
 }
 
 with scenarios
 with Keys, keys.KeyChecks = test_keys()
-
-// A scene begins at 03:00 in Chicago.
-const until_six = 3h
-
-fn mails_to(since: scenarios.Checkpoint, name: Str) -> List<scenarios.Reply> {
-  since.outgoing_calls("MAIL {name}@gas.example").map(call => last_as_reply([call]))
-}
-
-fn gets_mail(since: scenarios.Checkpoint, name: Str, count: Int = 1) -> Bool {
-  becomes_true(15m, () => mails_to(since, name).size == count)
-}
-
-fn lines_of_mail(since: scenarios.Checkpoint, name: Str) -> List<Text> {
-  expect gets_mail(since, name)
-  mails_to(since, name)[0].body.lines().map(line => copy line)
-}
 
 test "at six each morning, each supervisor is mailed their own crews' overdue leaks" {
   with_server(() => {
