@@ -11,7 +11,7 @@ import ./database
 import ./intervals { Count, Interval, Unit }
 import ./main
 
-const admin_token: Str = "the admin's token for tests"
+pub const admin_token: Str = "the admin's token for tests"
 
 // The test database accepts any client, so its password is empty.
 pub fn test_keys() -> FakeKeys {

@@ -1,7 +1,9 @@
 // Tests of the whole server: against a plain model of SPEC.md, and for who may reach what.
 import time { Date }
 import server/access_test { Customer }
-import server/scenarios { kill, move_clock, start }
+import server/request_search
+import server/scenarios { TestClient, anonymous, kill, move_clock, start }
+import server/two_worlds
 import ./helpers {
   add_person, admin, new_crew, new_leak, new_segment, reported_ids, set_grade, set_usual_grades,
   test_keys, with_server,
@@ -142,4 +144,59 @@ test "each route keeps crews apart" {
     :shared("GET /sign-in"),
     :shared_input("POST /sign-in", "token"),  // A token signs in whoever has it.
   ])
+}
+
+// North's surveyor makes the secret, on segment 1, where leak 1 is open. It's kept from South's
+// surveyor, from one with no crew, and from a stranger.
+fn keep_from_other_crews(make_secret: fn(edit two_worlds.Worlds, TestClient, [TestClient])) {
+  two_worlds.run(with_server, worlds => {
+    set_usual_grades()
+    (north, south) = (new_crew("north"), new_crew("south"))
+    _ = new_leak(north, new_segment(north, "Elm St"), 3, "2027-01-10")
+    _ = new_leak(south, new_segment(south, "Oak St"), 3, "2027-01-10")
+    outsiders = [south.surveyor.client, add_person("newcomer", "surveyor").client, anonymous()]
+    make_secret(edit worlds, north.surveyor.client, outsiders)
+    for outsider in outsiders { _ = outsider.post("/leaks/1/regrade", `{"grade":2}`) }
+    worlds.also_get([
+      "/leaks?limit=1",
+      "/leaks?segment_id=1&open=false",
+      "/segments?crew_id=1&due_by=2028-02-01",
+    ])
+  })
+}
+
+// Ids are numbered across all crews, so both worlds record as many surveys and leaks.
+test "no other crew can tell what a survey found, or when" {
+  set_time_limit(5m)
+  keep_from_other_crews((worlds, ann, outsiders) => {
+    path = "/segments/1/surveys"
+    _ = worlds.secretly_either(
+      owner: ann,
+      outsiders: outsiders,
+      () => ann.post(
+        path,
+        `{"surveyed_on":"2026-01-01","leaks":[{"grade":1,"location":"school"}]}`,
+      ),
+      () => ann.post(path, `{"leaks":[{"grade":3,"location":"field"}]}`),
+    )
+  })
+}
+
+test "no other crew can tell whether a leak was repaired or got worse" {
+  set_time_limit(5m)
+  keep_from_other_crews((worlds, ann, outsiders) => {
+    _ = worlds.secretly_either(
+      owner: ann,
+      outsiders: outsiders,
+      () => ann.post("/leaks/1/repair", `{}`),
+      () => ann.post("/leaks/1/regrade", `{"grade":1}`),
+    )
+  })
+}
+
+// A write that breaks one of the database's rules gets a 500, so this also looks for a fair request
+// that they'd refuse. It has just four seeds, since all 128 take too long on Postgres.
+test "no run of requests breaks a rule or gets a 500" {
+  set_time_limit(5m)
+  request_search.run(with_server, each(0, 1, 2, 3), set_up_crew, requests: 500)
 }
