@@ -1,6 +1,9 @@
+import json
 import keys
+import time
 import server/scenarios {
-  becomes_true, checkpoint, consistently, kill, move_clock, set_peer, start, wait,
+  Behavior, set_peer_behavior, becomes_true, checkpoint, consistently, kill, move_clock, set_peer,
+  start, wait,
 }
 import server/test_db
 import ./helpers {
@@ -112,6 +115,139 @@ test "after the relay has been down for a day, there's one mail, and none for an
     expect gets_mail(since, "north") and gets_mail(since, "sam")
     expect becomes_true(15m, () => test_db.rows("select id from st_jobs").is_empty())
     expect since.outgoing_calls("MAIL").size == 2
+  })
+}
+
+// The relay answers this code for one supervisor's address, and takes everyone else's mail.
+fn refuse_mail_to(name: Str, code: Int) {
+  set_peer_behavior("smtp", Behavior { response: :status(code), path: "{name}@gas.example" })
+}
+
+// That's more supervisors than are mailed at once.
+fn twelve_crews() -> List<Text> {
+  names = List.filled_by(12, i => "crew{i}")
+  for name in names { _ = new_crew(name) }
+  names
+}
+
+fn each_gets_mail_promptly(since: scenarios.Checkpoint, names: [Text], count: Int) -> Bool {
+  becomes_true(30s, () => names.all(name => mails_to(since, name).size == count))
+}
+
+test "a mail that the relay refuses for good is logged, and holds up nobody else's" {
+  with_server(() => {
+    (names, since) = (twelve_crews(), checkpoint())
+    refused_count = each(1, 9)
+    (refused, others) = (names[..refused_count], names[refused_count..])
+    for name in refused { refuse_mail_to(name, 550) }
+    move_clock(until_six)
+    expect each_gets_mail_promptly(since, others, 1)
+
+    wait(5m)
+    expect since.outgoing_calls("MAIL").size == others.size
+    expect since.outgoing_calls("RCPT").size == refused.size
+
+    // The log has a line for each of the first few, and then their number.
+    expect since.was_logged("the mail was refused (550")
+    expect refused.size == 1 or since.was_logged("has given up on {refused.size} jobs")
+    expect test_db.rows("select id from st_jobs where status = 'given_up'").size == refused.size
+
+    // The next morning's is tried all the same.
+    for name in refused {
+      set_peer_behavior("smtp", Behavior { path: "{name}@gas.example" }, optional: true)
+    }
+
+    move_clock(24h)
+    expect each_gets_mail_promptly(since, others, 2) and each_gets_mail_promptly(since, refused, 1)
+  })
+}
+
+test "a mail that the relay puts off is tried again, and holds up nobody else's" {
+  with_server(() => {
+    (names, since) = (twelve_crews(), checkpoint())
+    busy_count = each(1, 9)
+    (busy, others) = (names[..busy_count], names[busy_count..])
+    for name in busy { refuse_mail_to(name, 450) }
+    move_clock(until_six)
+    expect each_gets_mail_promptly(since, others, 1)
+
+    // Those failures mustn't slow the next morning's run either.
+    wait(5m)
+    move_clock(24h)
+    expect each_gets_mail_promptly(since, others, 2)
+
+    for name in busy {
+      set_peer_behavior("smtp", Behavior { path: "{name}@gas.example" }, optional: true)
+    }
+
+    expect busy.all(name => gets_mail(since, name))
+  })
+}
+
+fn move_clock_to(moment: Str) {
+  move_clock((time.parse(moment) else panic("that's a time")) - Moment.from_ms(checkpoint().at))
+  wait(15s)  // A run is made within ten seconds.
+}
+
+fn subjects(since: scenarios.Checkpoint) -> List<Text> {
+  mails_to(since, "north").map(mail => mail.header("subject"))
+}
+
+// Chicago's clocks go forward on March 14 and back on November 7, each time at 02:00.
+test "when the clocks change, there's one run each day, at six by the new time" {
+  with_server(() => {
+    _ = new_crew("north")
+    (eve, day, next, six_before, six_after) = each(
+      ("2027-03-13", "2027-03-14", "2027-03-15", 12, 11),
+      ("2027-11-06", "2027-11-07", "2027-11-08", 11, 12),
+    )
+
+    move_clock_to("{eve}T{six_before - 1}:58:00Z")
+    since = checkpoint()
+    var expected = List<Text>()
+    for (date, six) in [(eve, six_before), (day, six_after), (next, six_after)] {
+      // It stops each hour from before the change until after 06:00 by either time.
+      for hour in 6..=13 {
+        if date == eve and hour < six { continue }
+        move_clock_to("{date}T{(hour - 1).zero_pad(2)}:59:00Z")
+        expect subjects(since) == expected
+
+        move_clock_to("{date}T{hour.zero_pad(2)}:00:00Z")
+        if hour == six { expected.push("0 overdue leaks on {date}") }
+        expect subjects(since) == expected
+      }
+    }
+  })
+}
+
+test "neither a restart nor a clock that's set back repeats the morning's run" {
+  with_server(() => {
+    _ = new_crew("north")
+    since = checkpoint()
+    move_clock_to("2027-03-01T12:00:00Z")
+    kill()
+    start([])
+    move_clock_to("2027-03-01T11:30:00Z")
+    move_clock_to("2027-03-01T12:01:00Z")
+    move_clock_to("2027-03-02T12:00:00Z")
+    expect subjects(since) == ["0 overdue leaks on 2027-03-01", "0 overdue leaks on 2027-03-02"]
+  })
+}
+
+test "no name or place that can be entered stops a mail" {
+  with_server(() => {
+    set_usual_grades()
+    north = new_crew("north")
+    name = each(`Sue "S" <x@y>, \ =?utf-8?q?a?=`, "𝒮".repeat(100))
+    renamed = json.object().put("name", name).finish()
+    expect admin().patch("/accounts/{north.supervisor.id}", renamed).status() == 200
+    place = ".{"𝒮".repeat(499)}"
+    _ = new_leak(north, new_segment(north, name), 1, "2027-02-28", at: place)
+
+    since = checkpoint()
+    move_clock(until_six)
+    expect lines_of_mail(since, "north").last()
+      == "Leak 1, grade 1, due 2027-02-28: {name}, {place} (north)"
   })
 }
 
