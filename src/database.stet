@@ -212,5 +212,11 @@ pub Migrations is db.Schema {
     // Its leaks' deadlines were counted from that day.
     db_rules.on_update("survey_keeps_its_day", "survey", "new.surveyed_on = old.surveyed_on")
       .ignorable(),
+    // Only a supervisor has to have an address, so with anyone else the crew would get no mail.
+    db_rules.always(
+      "crew_is_led_by_a_supervisor",
+      "crew",
+      "exists (select 1 from account where id = crew.supervisor_id and role = 'supervisor')",
+    ).ignorable(),
   ]
 }

@@ -123,6 +123,16 @@ test "the database takes a next survey date only if it's the interval after the 
   })
 }
 
+test "the database keeps a supervisor at the head of each crew" {
+  with_mild_leak(() => {
+    rule = "crew_is_led_by_a_supervisor"
+    expect is_refused_by(rule, "insert into crew (name, supervisor_id) values ('south', 1)")
+    expect is_refused_by(rule, "update crew set supervisor_id = 3")
+    expect is_refused_by(rule, "update account set role = 'admin', email = null where id = 2")
+    expect is_accepted("insert into crew (name, supervisor_id) values ('south', 2)")
+  })
+}
+
 // If they ever disagreed, the database would refuse a leak that was reported rightly.
 test "the database and the server end an interval on the same day" {
   with_server(() => {
