@@ -1,0 +1,369 @@
+// The whole server against a plain model of SPEC.md and NOTES.md, which calls none of its code.
+import json
+import keys
+import time { Date }
+import server/scenarios { TestClient, becomes_true, checkpoint, kill, move_clock, start, wait }
+import server/test_db
+import ./helpers {
+  TestCrew, admin, mails_to, new_crew, new_segment, set_grade, test_keys, with_server,
+}
+import ./intervals { Interval, Unit }
+
+with scenarios
+with Keys, keys.KeyChecks = test_keys()
+
+// ## Actions
+
+// There are three crews, supervisors, surveyors and segments, and a visit is to one of the last
+// three leaks.
+type Which = Int where 0 <= it <= 2
+type Level = Int where 1 <= it <= 3
+type Few = Int where 0 <= it <= 4
+
+// The scene begins on March 1, so these reach the ends of January and February.
+table When   | days_ago: Int {
+  today      | 0
+  yesterday  | 1
+  two_days   | 2
+  three_days | 3
+  four_days  | 4
+  month      | 29
+  long_month | 31
+  tomorrow   | -1
+}
+
+// A supervisor reaches every segment, so their work is never refused for its crew.
+type Worker = supervisor | surveyor(Which)
+
+type Action =
+  | survey(by: Worker, segment: Which, found: Level?, when: When)
+  | regrade(by: Worker, leak: Which, grade: Level, when: When)
+  | repair(by: Worker, leak: Which, when: When)
+  | set_grade(grade: Level, count: Few, unit: Unit)
+  | set_survey_interval(segment: Which, count: Few, unit: Unit)
+  | give_segment(segment: Which, crew: Which)
+  | give_crew(crew: Which, supervisor: Which)
+  | move_surveyor(surveyor: Which, crew: Which?)
+  | pass_days(Few)
+  | pass_month
+  | crash
+
+type Actions = List<Action> where it.size <= 20
+
+// ## The model
+
+const crew_names: List<Text> = ["east", "north", "south"]
+const segment_names: List<Text> = ["Ash St", "Elm St", "Oak St"]
+
+fn plus_days(day: Date, days: Int) -> Date { day.plus_days(days) else panic("that's a date") }
+
+fn end_of(span: Interval, from: Date) -> Date {
+  if span.unit == :days { return plus_days(from, span.count) }
+  months = from.year * 12 + from.month - 1 + span.count
+  for day in reverse 1..=Int(from.day) {
+    if Date.of(months / 12, months % 12 + 1, day) is some(end) { return end }
+  }
+
+  panic("each month has a first day")
+}
+
+data ModelSegment { id: Int, crew: Which, interval: Interval, surveys: List<Date> = [] }
+
+fn ModelSegment.next_survey(self) -> Date? { @surveys.max().map(last => end_of(@interval, last)) }
+
+data ModelLeak {
+  id: Int,
+  segment: Which,
+  found: Date,
+  found_grade: Level,
+  seen: Date,
+  grade: Level,
+  due: Date,
+  repaired: Date? = none,
+}
+
+data Model {
+  people: List<TestCrew>,  // Each crew's first supervisor and surveyor, who may since have moved.
+  today: Date,
+  allowed: List<Interval>,
+  segments: List<ModelSegment>,
+  supervisor_of_crew: List<Which> = [0, 1, 2],
+  crew_of_surveyor: List<Which?> = [0, 1, 2],
+  leaks: List<ModelLeak> = [],
+  mails_sent: Int = 0,
+}
+
+fn Model.reaches(self, by: Worker, segment: Which) -> Bool {
+  :surveyor(who) = by else return true
+  @crew_of_surveyor[who] == some(@segments[segment].crew)
+}
+
+fn Model.is_late(self, leak: ModelLeak) -> Bool { leak.repaired is none and @today > leak.due }
+
+fn Model.late_leaks(self) -> List<ModelLeak> {
+  @leaks.filter(leak => @is_late(leak)).sorted_by(leak => (leak.grade, leak.due, leak.id))
+}
+
+fn Model.crew_name(self, leak: ModelLeak) -> Text { crew_names[@segments[leak.segment].crew] }
+
+fn Model.status_of_work(self, by: Worker, segment: Which, day: Date, success: Int) -> Int {
+  if day > @today { 400 } else if not @reaches(by, segment) { 404 } else { success }
+}
+
+fn Model.status_of_visit(self, by: Worker, leak: ModelLeak, day: Date) -> Int {
+  is_in_order = leak.repaired is none and day >= leak.seen
+  @status_of_work(by, leak.segment, day, if is_in_order { 200 } else { 409 })
+}
+
+fn Model.mail_for(self, supervisor: Int) -> List<Text> {
+  late =
+    @late_leaks().filter(leak => @supervisor_of_crew[@segments[leak.segment].crew] == supervisor)
+  if late.is_empty() { return ["Your crews have no overdue leaks on {@today}."] }
+
+  noun = if late.size == 1 { "leak" } else { "leaks" }
+  var lines: List<Text> = ["Your crews have {late.size} overdue {noun} on {@today}.", ""]
+  for crew in crew_names {
+    for grade in 1..=3 {
+      count = late.count(leak => @crew_name(leak) == crew and leak.grade == grade)
+      if count > 0 { lines.push("{crew}: {count} of grade {grade}") }
+    }
+  }
+
+  lines.append(["", "Worst first:"])
+  for leak in late.first_items(20) {
+    place = "{segment_names[leak.segment]}, x ({@crew_name(leak)})"
+    lines.push("Leak {leak.id}, grade {leak.grade}, due {leak.due}: {place}")
+  }
+
+  if late.size > 20 { lines.push("The overdue report has {late.size - 20} more.") }
+  lines
+}
+
+// ## Taking an action, in both the server and the model
+
+// It's left at noon, so that each new day has had its 06:00.
+fn Model.start() -> Model {
+  move_clock(9h)
+  wait(15s)
+  people = crew_names.map(name => new_crew(name))
+  yearly = Interval { count: 12, unit: :months }
+  allowed: List<Interval> = [
+    Interval { count: 0, unit: :days },
+    Interval { count: 2, unit: :days },
+    Interval { count: 1, unit: :months },
+  ]
+
+  for i, interval in allowed { set_grade(i + 1, interval.count, interval.unit) }
+  segments = List.filled_by(3, i => ModelSegment {
+    id: new_segment(people[i], segment_names[i]),
+    crew: i,
+    interval: yearly,
+  })
+
+  Model { people, today: Date.of(2027, 3, 1) else panic("that's a date"), allowed, segments }
+}
+
+fn Model.client(self, by: Worker) -> TestClient {
+  match by {
+    :supervisor => @people[0].supervisor.client
+    :surveyor(who) => @people[who].surveyor.client
+  }
+}
+
+fn patch(path: Str, field: Str, id: Int?) {
+  value = id.map(n => "{n}") else "null"
+  expect admin().patch(path, "\{\"{field}\":{value}}").status() == 200
+}
+
+fn Model.act(edit self, action: Action) {
+  match action {
+    :survey(by, segment, found, when) => {
+      day = plus_days(@today, -when.days_ago)
+      finding = found.map(grade => "\{\"grade\":{grade},\"location\":\"x\"}") else ""
+      body = "\{\"surveyed_on\":\"{day}\",\"leaks\":[{finding}]}"
+      reply = @client(by).post("/segments/{@segments[segment].id}/surveys", body)
+      expect reply.status() == @status_of_work(by, segment, day, 201)
+      if reply.status() != 201 { return }
+
+      @segments[segment].surveys.push(day)
+      grade = found else return
+      (id, due) = (reply.int_at("leaks.0.id"), end_of(@allowed[grade - 1], day))
+      @leaks.push(ModelLeak { id, segment, found: day, found_grade: grade, seen: day, grade, due })
+    }
+    :regrade(by, which, grade, when) => {
+      (at, day) = (@leaks.size - 1 - which, plus_days(@today, -when.days_ago))
+      body = "\{\"grade\":{grade},\"graded_on\":\"{day}\"}"
+      status = @client(by).post("/leaks/{@leaks[at].id}/regrade", body).status()
+      expect status == @status_of_visit(by, @leaks[at], day)
+      if status != 200 { return }
+
+      reset = end_of(@allowed[grade - 1], day)
+      edit leak = @leaks[at]
+      if grade < leak.grade and reset < leak.due { leak.due = reset }
+      leak.grade = grade
+      leak.seen = day
+    }
+    :repair(by, which, when) => {
+      (at, day) = (@leaks.size - 1 - which, plus_days(@today, -when.days_ago))
+      status =
+        @client(by).post("/leaks/{@leaks[at].id}/repair", "\{\"repaired_on\":\"{day}\"}").status()
+      expect status == @status_of_visit(by, @leaks[at], day)
+      if status == 200 { @leaks[at].repaired = day }
+    }
+    :set_grade(grade, count, unit) => {
+      set_grade(grade, count, unit)
+      @allowed[grade - 1] = Interval { count, unit }
+    }
+    :set_survey_interval(segment, count, unit) => {
+      interval = Interval { count, unit }
+      body = json.object().put("interval", interval).finish()
+      status = admin().patch("/segments/{@segments[segment].id}", body).status()
+      expect status == if count == 0 { 400 } else { 200 }
+      if status == 200 { @segments[segment].interval = interval }
+    }
+    :give_segment(segment, crew) => {
+      patch("/segments/{@segments[segment].id}", "crew_id", @people[crew].id)
+      @segments[segment].crew = crew
+    }
+    :give_crew(crew, supervisor) => {
+      patch("/crews/{@people[crew].id}", "supervisor_id", @people[supervisor].supervisor.id)
+      @supervisor_of_crew[crew] = supervisor
+    }
+    :move_surveyor(who, crew) => {
+      patch("/accounts/{@people[who].surveyor.id}", "crew_id", crew.map(i => @people[i].id))
+      @crew_of_surveyor[who] = crew
+    }
+    :pass_days(days) => if days > 0 { @pass(days) }
+    :pass_month => @pass(30)
+    :crash => {
+      kill()
+      start([])
+    }
+  }
+}
+
+// The clock jumps, so there's one morning run, however many days pass.
+fn Model.pass(edit self, days: Int) {
+  since = checkpoint()
+  move_clock(24h * days)
+  @today = plus_days(@today, days)
+  @mails_sent += Set.of(@supervisor_of_crew).size
+  expect becomes_true(
+    1m,
+    () => not since.outgoing_calls("MAIL").is_empty()
+      and test_db.rows("select id from st_jobs").is_empty(),
+  )
+
+  for i, name in crew_names {
+    mails = mails_to(since, name).map(mail => mail.body.lines().join("\n"))
+    expected: List<Text> = if @supervisor_of_crew.has(i) { [@mail_for(i).join("\n")] } else { [] }
+    expect mails == expected
+  }
+}
+
+// ## Comparing them
+
+fn Model.check_report(self) {
+  page = admin().get("/reports/overdue").body.replace("\n", "")
+  rows = page.split_text("<tr><td>")
+    .list()[1..]
+    .map(row => row.cut_text("</td></tr>").0.replace("</td><td>", ","))
+  expect page.contains("End of the report")
+  expect rows == @late_leaks().map(leak => {
+    "{leak.id},{leak.grade},{leak.due},{time.days_between(leak.due, @today)},{@crew_name(leak)},"
+      + "{segment_names[leak.segment]},x,{leak.found}"
+  })
+}
+
+fn Model.check_filing(self) {
+  lines = admin().get("/reports/leaks.csv").body.lines()[1..].map(line => "{line}")
+  expect lines == @leaks.map(leak => {
+    ending = if leak.repaired is some(day) {
+      "{day},repaired"
+    } else if @is_late(leak) {
+      ",overdue"
+    } else {
+      ",open"
+    }
+
+    "{leak.id},{segment_names[leak.segment]},{@crew_name(leak)},x,{leak.found},{leak.found_grade},"
+      + "{leak.seen},{leak.grade},{leak.due},{ending}"
+  })
+}
+
+// A field of each item in a list, as JSON.
+fn column(list: scenarios.Reply, field: Str) -> List<Text> {
+  List.filled_by(list.int_at("items.size"), i => list.json_at("items.{i}.{field}"))
+}
+
+fn Model.check_lists(self, by: Worker) {
+  (client, own) = (@client(by), @leaks.filter(leak => @reaches(by, leak.segment)))
+  leaks = client.get("/leaks")
+  expect column(leaks, "id") == own.map(leak => "{leak.id}")
+  expect column(leaks, "deadline") == own.map(leak => "\"{leak.due}\"")
+  expect column(leaks, "is_overdue") == own.map(leak => "{@is_late(leak)}")
+
+  var due = List<Text>()
+  for i, segment in @segments {
+    is_due = (segment.next_survey() else @today) <= @today
+    if is_due and @reaches(by, i) { due.push("{segment.id}") }
+  }
+
+  expect column(client.get("/segments?due_by={@today}"), "id") == due
+}
+
+fn Model.check_next_surveys(self) {
+  listed = json.parse(admin().get("/segments").body)
+  for i, segment in @segments {
+    next = listed.at("items").item(i).at("schedule").at("next_survey_on").opt_text()
+    expect next == segment.next_survey().map(day => "{day}")
+  }
+}
+
+// Every history begins with three leaks, for its visits to go to, and ends with a morning's mail.
+fn check_history(actions: [Action]) {
+  with_server(() => {
+    var model = Model.start()
+    since = checkpoint()
+    model.act(:survey(:surveyor(0), 0, 1, :today))
+    model.act(:survey(:surveyor(1), 1, 2, :three_days))
+    model.act(:survey(:surveyor(0), 0, 3, :month))
+    last: [Action] = [:pass_days(1)]
+    for action in actions + last {
+      model.act(action)
+      model.check_report()
+      model.check_filing()
+      model.check_next_surveys()
+      model.check_lists(:supervisor)
+      for who in 0..3 { model.check_lists(:surveyor(who)) }
+      expect since.outgoing_calls("MAIL").size == model.mails_sent
+    }
+  })
+}
+
+test "the server agrees with a plain model" (actions: Actions) {
+  set_time_limit(5m)
+  check_history(actions)
+}
+
+test "the server agrees with a plain model at the ends of months, and through handovers" {
+  check_history([
+    :set_survey_interval(0, 1, :months),
+    :survey(:surveyor(2), 2, 3, :long_month),
+    :set_survey_interval(2, 1, :months),
+    :give_segment(2, 1),
+    :give_crew(1, 0),
+    :set_grade(3, 4, :months),
+    :pass_month,
+    :survey(:surveyor(2), 2, 3, :today),
+    :survey(:surveyor(1), 2, 3, :today),
+    :set_grade(2, 1, :months),
+    :regrade(:surveyor(1), 0, 2, :today),
+    :move_surveyor(1, none),
+    :repair(:surveyor(1), 1, :today),
+    :move_surveyor(2, 1),
+    :repair(:surveyor(2), 1, :yesterday),
+    :crash,
+    :pass_month,
+  ])
+}
