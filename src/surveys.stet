@@ -38,6 +38,7 @@ fn record_survey(
   new: NewSurvey,
 ) -> Created<Recorded> {
   claim before Schedule.surveyed(_, day) { calendar.is_day_of_work(day, new.surveyed_on) }
+  claim if succeeds { leaks.add_findings(findings: new.leaks) returned _ }
 
   today = calendar.today()
   surveyed_on = calendar.day_of_work("surveyed_on", new.surveyed_on, today)
