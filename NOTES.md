@@ -7,10 +7,10 @@
 
 ## Rules that must always hold
 1. A leak's deadline is the day that it was found, plus its grade's interval.
-2. A regrade moves the deadline only when severity rises, and never gives a leak more time.
+2. A regrade moves the deadline only when severity rises, and never gives a leak more time. A rise leaves it no longer than its new grade allows.
 3. A leak is in the overdue report exactly when its deadline has passed and it hasn't been repaired.
 4. Every leak lies on a segment that exists, and stays on record for the regulator.
-5. No surveyed segment goes without a next survey date.
+5. No surveyed segment goes without a next survey date, which is its interval after its latest survey.
 6. Each morning, every crew's supervisor is mailed a summary of their own crews' overdue leaks.
 7. A surveyor sees and changes only the segments and leaks of their own crew.
 
@@ -21,10 +21,13 @@
 - A repair can't be undone. A leak that comes back, or was closed by mistake, is recorded as a new one.
 - A segment that has never been surveyed has no next date, and counts as due. Only such a segment can be deleted.
 - Changing a segment's interval moves its next date. Giving it to another crew takes its surveys and leaks along, in the reports and the filing too.
+- A surveyor who moves to another crew loses the old one's segments and leaks at once, even those that they recorded, and one with no crew reaches none. A write that's sent again with its `Idempotency-Key` still gets its first reply.
+- Segments, surveys, leaks and visits are numbered across all crews, so a gap in the ids shows a surveyor roughly how many the others have recorded.
 - No two segments, and no two crews, have the same name. A name is one line of up to 100 characters, a location is one of up to 500, and a request is at most 64 KiB.
 - A report lists the leaks that belonged in it when it was asked for. One that's regraded or repaired while it's being sent keeps its place, and may show its newer details.
 - The CSV has every leak of every year. Text that a spreadsheet would run or change gets a `'` in front.
 - The morning mail is sent even if nothing is overdue. It counts overdue leaks by crew and grade, and lists the worst 20, as they are when it's sent.
+- Someone who's given their first crew after 06:00 is first mailed the next morning.
 - A missed morning run is made once, when the server next starts. A mail that can't be sent is tried until the next morning's replaces it, unless the relay refuses it for good, which is logged. A crash can send one twice.
 - An account's role never changes. Revoking its token ends its access, but a supervisor is mailed until their crews are given to another.
 - A browser stays signed in for 12 hours, and only to the reports. ADMIN_TOKEN doesn't work there.
