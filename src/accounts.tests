@@ -1,5 +1,7 @@
 import keys
-import server/scenarios { anonymous }
+import tasks
+import server/scenarios { anonymous, wait }
+import server/test_db
 import ./helpers { add_person, admin, test_keys, with_server, with_token }
 
 with scenarios
@@ -41,5 +43,22 @@ test "only admins hand out tokens, and a token ends when it's replaced or revoke
     expect al.client.get("/accounts").status() == 401 and renewed.get("/accounts").status() == 200
     expect admin().delete(path).status() == 204
     expect renewed.get("/accounts").status() == 401
+  })
+}
+
+test "an admin whose token is revoked while their request arrives can't get a new one" {
+  with_server(() => {
+    al = add_person("al", "admin")
+    path = "/accounts/{al.id}/token"
+    (renewal, revocation) = tasks.all(
+      () => al.client.with_slow_body(2s).post(path, `{}`),
+      () => {
+        wait(1s)
+        admin().delete(path)
+      },
+    )
+
+    expect revocation.status() == 204 and renewal.status() == 401
+    expect test_db.rows("select id from account where token_hash is not null").is_empty()
   })
 }
