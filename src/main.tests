@@ -1,7 +1,8 @@
 // Tests of every route at once, for who may reach what.
+import tasks
 import server/access_test { Customer }
 import server/request_search
-import server/scenarios { TestClient, anonymous }
+import server/scenarios { TestClient, anonymous, fill_in_path, served_routes, wait }
 import server/two_worlds
 import ./helpers {
   add_person, admin, new_crew, new_leak, new_segment, set_usual_grades, test_keys, with_server,
@@ -111,4 +112,31 @@ test "no other crew can tell whether a leak was repaired or got worse" {
 test "no run of requests breaks a rule or gets a 500" {
   set_time_limit(5m)
   request_search.run(with_server, each(0, 1, 2, 3), set_up_crew, requests: 500)
+}
+
+const public_paths: List<Text> = ["/sign-in", "/healthz"]
+
+// This also finds each route by itself. The token is revoked or replaced after the server has seen
+// it, and before it has the rest of the request.
+test "no route acts on a token that has ended, even for a request that had begun" {
+  with_server(() => {
+    ending = each("DELETE", "POST")
+    _ = set_up_crew("north")
+    routes = served_routes().filter(((_, pattern)) => not public_paths.has(pattern))
+    unguarded = routes.filter(((method, pattern)) => {
+      al = add_person("al", "admin")
+      path = fill_in_path(pattern, ["1"])[0]
+      (reply, _) = tasks.all(
+        () => al.client.with_slow_body(1s).call(method, path, `{}`),
+        () => {
+          wait(200ms)
+          expect admin().call(ending, "/accounts/{al.id}/token", "").status() is 201 | 204
+        },
+      )
+
+      reply.status() != 401
+    })
+
+    expect not routes.is_empty() and unguarded == []
+  })
 }
