@@ -13,6 +13,7 @@
 5. No surveyed segment goes without a next survey date, which is its interval after its latest survey.
 6. Each morning, every crew's supervisor is mailed a summary of their own crews' overdue leaks.
 7. A surveyor sees and changes only the segments and leaks of their own crew.
+8. A token that has been revoked or replaced does nothing more, even for a request that had begun to arrive.
 
 ## Other rules
 - A deadline is a day, and a leak is overdue from the midnight that ends it. An interval in months that lands past the end of a month ends on its last day.
@@ -29,5 +30,5 @@
 - The morning mail is sent even if nothing is overdue. It counts overdue leaks by crew and grade, and lists the worst 20, as they are when it's sent.
 - Someone who's given their first crew after 06:00 is first mailed the next morning.
 - A missed morning run is made once, when the server next starts. A mail that can't be sent is tried until the next morning's replaces it, unless the relay refuses it for good, which is logged. A crash can send one twice.
-- An account's role never changes. Revoking its token ends its access, but a supervisor is mailed until their crews are given to another.
+- An account's role never changes. When its token ends, a download that's under way stops within about 30 seconds, but a supervisor is mailed until their crews are given to another.
 - A browser stays signed in for 12 hours, and only to the reports. ADMIN_TOKEN doesn't work there.

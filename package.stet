@@ -10,3 +10,6 @@ limits src/main.stet
   only src/access may use server/tables
   only src/morning may use src/access.for_summary
   nobody may use db.unchecked
+
+  // A route takes one of access.stet's callers, since the library's don't check a token again.
+  nobody may use http.SignedIn.admit, http.Staff.admit, http.MaybeStaff.admit, verbs.HasRole.admit

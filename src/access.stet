@@ -1,11 +1,13 @@
 // Who is calling, and which rows they may reach. A statement takes each table from one of these
 // functions, so a handler can't forget the rule.
 
+import error
 import json { Json }
 import keys
 import sql { Everyone, Row, Rows, Writable }
 import server/auth
 import server/credentials
+import server/db { Tx }
 import server/http { SignedIn, Staff }
 import server/row_ids
 import server/tables
@@ -18,32 +20,64 @@ pub type Role = surveyor | supervisor | admin
 pub Role is Json
 pub Role is Row
 
-pub type Admin = Staff<Text>
+// Whose token a request came with. It has no hash if that was ADMIN_TOKEN, which isn't stored.
+pub type Bearer { account_id: Int, token_hash: [u8; 32]? }
 
-// A supervisor or an admin.
-pub type Supervisor = verbs.HasRole<Text, 1>
+pub type Router = http.Router<Bearer>
 
-expect Int(Role.supervisor) == 1
+// A handler takes one of these three. A Member has any role, and a Supervisor may be an admin.
+pub check Member { pub readonly account_id: Int, role: Int }
+pub check Supervisor { pub readonly caller: Member }
+pub check Admin { caller: Member }
 
-pub fn account_id(caller: SignedIn<Text>) -> Int {
-  caller.id.to_int() else panic("sign_in names each caller by their account's id")
+pub Member is verbs.Caller<Bearer> {
+  checks = ["current token"]
+
+  // sign_in ran when the request's headers came, and its token may have ended since. This runs once
+  // the whole request has come, and for a change, in its own transaction.
+  fn admit(take by: SignedIn<Bearer>, _: (), edit tx: Tx) -> Member {
+    if by.id.token_hash is some(hash) {
+      _ = tx.one<Int>("select id from {Accounts.rows()} where token_hash = {hash}")
+        else fail error.new(401, code: "token_ended")
+    }
+
+    Member { account_id: by.id.account_id, role: by.role }
+  }
+}
+
+pub Supervisor is verbs.Caller<Bearer> {
+  checks = ["current token"]
+  role = Int(Role.supervisor)
+
+  fn admit(take by: SignedIn<Bearer>, _: (), edit tx: Tx) -> Supervisor {
+    Supervisor { caller: Member.admit(by, (), edit tx) }
+  }
+}
+
+pub Admin is verbs.Caller<Bearer> {
+  checks = ["current token"]
+
+  fn admit(take by: Staff<Bearer>, _: (), edit tx: Tx) -> Admin {
+    Admin { caller: Member.admit(http.caller_of_staff(by), (), edit tx) }
+  }
 }
 
 // The first migration adds this account.
-const admin_id: Str = "1"
+const admin_id = 1
 
 data TokenOwner is Row { id: Int, role: Role }
 
 pub const token_cookie: Str = "token"
 
 // The first admin's token is a setting. Every other is stored, as its hash.
-pub fn sign_in(request: http.SignInRequest, admin_token: keys.Key) -> auth.SignIn<Text> {
+pub fn sign_in(request: http.SignInRequest, admin_token: keys.Key) -> auth.SignIn<Bearer> {
   proof = auth.verify_key("ADMIN_TOKEN", request.bearer(), admin_token) catch e {
     return auth.key_unavailable(e)
   }
 
   if proof is not none {
-    return auth.by_proof_lookup(proof, _ => :found(copy admin_id, Int(Role.admin)))
+    first_admin = Bearer { account_id: admin_id, token_hash: none }
+    return auth.by_proof_lookup_with_id(proof, _ => :found(first_admin, Int(Role.admin)), id_of)
   }
 
   if request.bearer() is none and request.cookie(token_cookie) is some(token) {
@@ -53,12 +87,14 @@ pub fn sign_in(request: http.SignInRequest, admin_token: keys.Key) -> auth.SignI
   by_stored_token(request.bearer())
 }
 
-fn by_stored_token(token: credentials.Unverified?) -> auth.SignIn<Text> {
-  auth.by_hash(token, hash => {
+fn by_stored_token(token: credentials.Unverified?) -> auth.SignIn<Bearer> {
+  auth.by_hash_with_id(token, hash => {
     owner = owner_of(hash) else return :unknown
-    :found("{owner.id}", Int(owner.role))
-  })
+    :found(Bearer { account_id: owner.id, token_hash: hash }, Int(owner.role))
+  }, id_of)
 }
+
+fn id_of(bearer: Bearer) -> Text { "{bearer.account_id}" }
 
 fn owner_of(token_hash: [u8; 32]) -> TokenOwner? {
   Accounts.whole().find_by_token<TokenOwner>("token_hash", token_hash)
@@ -116,10 +152,10 @@ pub Segments is row_ids.Table {
 }
 
 // A surveyor reaches their own crew's segments, and everyone else reaches them all.
-pub fn segments(caller: SignedIn<Text>) -> Writable<Segments, Everyone> {
+pub fn segments(caller: Member) -> Writable<Segments, Everyone> {
   if caller.role >= Int(Role.supervisor) { return Segments.rows() }
   Segments.rows().where("""
-    crew_id = (select me.crew_id from {Accounts.rows()} me where me.id = {account_id(caller)})
+    crew_id = (select me.crew_id from {Accounts.rows()} me where me.id = {caller.account_id})
     """)
 }
 
@@ -131,7 +167,7 @@ Surveys is tables.Shared {
   fixed = ["segment_id"]
 }
 
-pub fn surveys(caller: SignedIn<Text>) -> Writable<Surveys, Everyone> {
+pub fn surveys(caller: Member) -> Writable<Surveys, Everyone> {
   Surveys.rows().where("segment_id in (select segment.id from {segments(caller)})")
 }
 
@@ -149,7 +185,7 @@ pub Leaks is row_ids.Table {
   fn column() -> row_ids.Column { Leaks.whole().ids_in("id") }
 }
 
-pub fn leaks(caller: SignedIn<Text>) -> Writable<Leaks, Everyone> {
+pub fn leaks(caller: Member) -> Writable<Leaks, Everyone> {
   Leaks.rows().where("segment_id in (select segment.id from {segments(caller)})")
 }
 
@@ -160,7 +196,7 @@ Visits is tables.Shared {
   fixed = ["leak_id"]
 }
 
-pub fn visits(caller: SignedIn<Text>) -> Writable<Visits, Everyone> {
+pub fn visits(caller: Member) -> Writable<Visits, Everyone> {
   Visits.rows().where("leak_id in (select leak.id from {leaks(caller)})")
 }
 

@@ -13,7 +13,7 @@ import ./access { Accounts, Admin, Role }
 import ./crews
 import ./fields { Name, Paging }
 
-pub fn add_routes(edit router: http.Router<Text>) {
+pub fn add_routes(edit router: access.Router) {
   router.read("GET /accounts", list_accounts)
   router.change("POST /accounts", add_account)
   router.change("PATCH /accounts/:id", change_account)

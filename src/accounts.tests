@@ -62,3 +62,16 @@ test "an admin whose token is revoked while their request arrives can't get a ne
     expect test_db.rows("select id from account where token_hash is not null").is_empty()
   })
 }
+
+test "an admin who renews their token just as it's revoked is left with none" {
+  with_server(() => {
+    al = add_person("al", "admin")
+    path = "/accounts/{al.id}/token"
+    (renewal, revocation) = simulate(
+      only: [],
+      () => tasks.all(() => al.client.post(path, ""), () => admin().delete(path)),
+    )
+    expect revocation.status() == 204 and renewal.status() is 201 | 401
+    expect test_db.rows("select id from account where token_hash is not null").is_empty()
+  })
+}

@@ -8,7 +8,7 @@ import server/rate
 import server/verbs { Verbs }
 import ./access
 
-pub fn add_routes(edit router: http.Router<Text>) {
+pub fn add_routes(edit router: access.Router) {
   router.read("GET /sign-in", (_: Anyone) => sign_in_page(200, ""))
   router.with(http.Options { sensitive: true }, group => group.write("POST /sign-in", sign_in))
 }

@@ -3,14 +3,14 @@ import error
 import json { Json }
 import sql { Row }
 import server/db { Page, Tx }
-import server/http { Created, SignedIn }
+import server/http { Created }
 import server/row
 import server/row_ids { Id }
 import server/verbs { Verbs }
-import ./access { Admin, Crews, Role }
+import ./access { Admin, Crews, Member, Role }
 import ./fields { Name, Paging }
 
-pub fn add_routes(edit router: http.Router<Text>) {
+pub fn add_routes(edit router: access.Router) {
   router.read("GET /crews", list_crews)
   router.change("POST /crews", add_crew)
   router.change("PATCH /crews/:id", change_crew)
@@ -19,7 +19,7 @@ pub fn add_routes(edit router: http.Router<Text>) {
 data Crew is Json, Row { id: Id<Crews>, name: Name, supervisor_id: Int }
 data Details is Json { name: Name, supervisor_id: Int }
 
-fn list_crews(_: SignedIn<Text>, paging: Paging) -> Page<Crew> {
+fn list_crews(_: Member, paging: Paging) -> Page<Crew> {
   db.page<Crew>(access.crews(), "id", paging.page())
 }
 

@@ -8,9 +8,7 @@ import ./access { Supervisor }
 import ./calendar
 import ./listing { Entry }
 
-pub fn add_routes(edit router: http.Router<Text>) {
-  router.stream("GET /reports/leaks.csv", send_list)
-}
+pub fn add_routes(edit router: access.Router) { router.stream("GET /reports/leaks.csv", send_list) }
 
 type Status = open | overdue | repaired
 

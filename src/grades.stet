@@ -2,13 +2,12 @@
 import json { Json }
 import sql { Row }
 import server/db { Tx }
-import server/http { SignedIn }
 import server/verbs { Verbs }
-import ./access { Admin }
+import ./access { Admin, Member }
 import ./fields
 import ./intervals { Interval }
 
-pub fn add_routes(edit router: http.Router<Text>) {
+pub fn add_routes(edit router: access.Router) {
   router.query("GET /grades", list_grades)
   router.change("PUT /grades/:number", put_grade)
 }
@@ -31,7 +30,7 @@ pub fn pick(scale: [Grade], number: GradeNumber) -> Grade {
     else fail fields.invalid("grade", "the utility hasn't set that grade")
 }
 
-fn list_grades(_: SignedIn<Text>, edit tx: Tx) -> List<Grade> { all(edit tx) }
+fn list_grades(_: Member, edit tx: Tx) -> List<Grade> { all(edit tx) }
 
 data Allowed is Json { interval: Interval }
 

@@ -5,17 +5,17 @@ import json { Json }
 import sql { Row }
 import time { Date }
 import server/db { Page, Tx }
-import server/http { SignedIn }
+import server/http
 import server/row_ids { Id }
 import server/verbs { Verbs }
-import ./access { Leaks }
+import ./access { Leaks, Member }
 import ./calendar
 import ./fields { Location, Paging }
 import ./grades { GradeNumber }
 import ./standing { Standing }
 import ./surveys
 
-pub fn add_routes(edit router: http.Router<Text>) {
+pub fn add_routes(edit router: access.Router) {
   router.read("GET /leaks", list_leaks)
   router.read("GET /leaks/:id", show_leak)
 }
@@ -52,7 +52,7 @@ pub fn Leak.view(self, today: Date) -> LeakView {
 
 data Filter is http.Query { segment_id: Int?, open: Bool? }
 
-fn list_leaks(caller: SignedIn<Text>, filter: Filter, paging: Paging) -> Page<LeakView> {
+fn list_leaks(caller: Member, filter: Filter, paging: Paging) -> Page<LeakView> {
   var rows = access.leaks(caller).read_only()
   if filter.segment_id is some(segment_id) { rows = rows.where("segment_id = {segment_id}") }
   if filter.open is some(is_open) { rows = rows.where("(repaired_on is null) = {is_open}") }
@@ -60,7 +60,7 @@ fn list_leaks(caller: SignedIn<Text>, filter: Filter, paging: Paging) -> Page<Le
   Page { items: page.items.map(leak => leak.view(today)), next: page.next }
 }
 
-fn show_leak(caller: SignedIn<Text>, id: Int) -> LeakView {
+fn show_leak(caller: Member, id: Int) -> LeakView {
   leak = error.found(db.one<Leak>("select * from {access.leaks(caller)} where id = {id}"))
   leak.view(calendar.today())
 }
@@ -70,7 +70,7 @@ data NewLeak is Row { segment_id: Int, survey_id: Int, location: Text, standing:
 
 // Saves the leaks that a survey found, and returns them in the same order.
 pub fn add_findings(
-  caller: SignedIn<Text>,
+  caller: Member,
   edit tx: Tx,
   survey: surveys.Survey,
   findings: [Finding],

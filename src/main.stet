@@ -43,7 +43,7 @@ claim before Tx.save<Leaks, sql.Everyone, Leak>(_, _, was, now) inside db.change
       or Standing.repaired(was.standing) returned now.standing)
 }
 
-fn add_routes(edit router: http.Router<Text>, mailer: Mailer) {
+fn add_routes(edit router: access.Router, mailer: Mailer) {
   from mailer
 
   accounts.add_routes(edit router)

@@ -10,9 +10,7 @@ import ./calendar
 import ./listing { Entry }
 import ./overdue
 
-pub fn add_routes(edit router: http.Router<Text>) {
-  router.stream("GET /reports/overdue", send_report)
-}
+pub fn add_routes(edit router: access.Router) { router.stream("GET /reports/overdue", send_report) }
 
 fn send_report(by: Supervisor, edit out: http.Stream) {
   // The page lists just the leaks that were found to be overdue today.

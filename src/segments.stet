@@ -4,17 +4,17 @@ import json { Json }
 import sql { Row }
 import time { Date }
 import server/db { Page, Tx }
-import server/http { Created, SignedIn }
+import server/http { Created }
 import server/row
 import server/row_ids { Id }
 import server/verbs { Verbs }
-import ./access { Segments, Supervisor }
+import ./access { Member, Segments, Supervisor }
 import ./calendar { Day }
 import ./crews
 import ./fields { Name, Paging }
 import ./schedule { Schedule, SurveyInterval }
 
-pub fn add_routes(edit router: http.Router<Text>) {
+pub fn add_routes(edit router: access.Router) {
   router.read("GET /segments", list_segments)
   router.read("GET /segments/:id", show_segment)
   router.change("POST /segments", add_segment)
@@ -26,7 +26,7 @@ pub data Segment is Json, Row { id: Id<Segments>, name: Name, crew_id: Int, sche
 data Details is Json { name: Name, crew_id: Int, interval: SurveyInterval }
 data Filter is http.Query { crew_id: Int?, due_by: Day? }
 
-fn list_segments(caller: SignedIn<Text>, filter: Filter, paging: Paging) -> Page<Segment> {
+fn list_segments(caller: Member, filter: Filter, paging: Paging) -> Page<Segment> {
   var rows = access.segments(caller).read_only()
   if filter.crew_id is some(crew_id) { rows = rows.where("crew_id = {crew_id}") }
   if filter.due_by is some(day) {
@@ -36,7 +36,7 @@ fn list_segments(caller: SignedIn<Text>, filter: Filter, paging: Paging) -> Page
   db.page<Segment>(rows, "id", paging.page())
 }
 
-fn show_segment(caller: SignedIn<Text>, id: Int) -> Segment {
+fn show_segment(caller: Member, id: Int) -> Segment {
   error.found(db.one<Segment>("select * from {access.segments(caller)} where id = {id}"))
 }
 
@@ -76,7 +76,7 @@ fn remove_segment(by: Supervisor, edit tx: Tx, id: Int) {
 }
 
 // Fails with 404 unless the caller reaches the segment.
-pub fn mark_surveyed(caller: SignedIn<Text>, edit tx: Tx, id: Int, day: Date) {
+pub fn mark_surveyed(caller: Member, edit tx: Tx, id: Int, day: Date) {
   segments = access.segments(caller)
   before = error.found(tx.find<Segment>(segments, id))
   tx.save(segments, before, Segment { ..before, schedule: before.schedule.surveyed(day) })

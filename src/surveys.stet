@@ -5,24 +5,24 @@ import json { Json }
 import sql { Row }
 import time { Date }
 import server/db { Page, Tx }
-import server/http { Created, SignedIn }
+import server/http { Created }
 import server/row
 import server/verbs { Verbs }
-import ./access
+import ./access { Member }
 import ./calendar { Day }
 import ./fields { Paging }
 import ./leaks { Finding, LeakView }
 import ./schedule { Schedule }
 import ./segments { Segment }
 
-pub fn add_routes(edit router: http.Router<Text>) {
+pub fn add_routes(edit router: access.Router) {
   router.query("GET /segments/:id/surveys", list_surveys)
   router.change("POST /segments/:id/surveys", record_survey)
 }
 
 pub data Survey is Json, Row { id: Int, segment_id: Int, surveyed_on: Date, surveyed_by: Int }
 
-fn list_surveys(caller: SignedIn<Text>, edit tx: Tx, id: Int, paging: Paging) -> Page<Survey> {
+fn list_surveys(caller: Member, edit tx: Tx, id: Int, paging: Paging) -> Page<Survey> {
   _ = error.found(tx.find<Segment>(access.segments(caller), id))
   rows = access.surveys(caller).read_only().where("segment_id = {id}")
   tx.page<Survey>(rows, "id desc", paging.page())
@@ -31,12 +31,7 @@ fn list_surveys(caller: SignedIn<Text>, edit tx: Tx, id: Int, paging: Paging) ->
 data NewSurvey is Json { surveyed_on: Day?, leaks: List<Finding> = [] }
 data Recorded is Json { survey: Flat<Survey>, leaks: List<LeakView> }
 
-fn record_survey(
-  caller: SignedIn<Text>,
-  edit tx: Tx,
-  id: Int,
-  new: NewSurvey,
-) -> Created<Recorded> {
+fn record_survey(caller: Member, edit tx: Tx, id: Int, new: NewSurvey) -> Created<Recorded> {
   claim before Schedule.surveyed(_, day) { calendar.is_day_of_work(day, new.surveyed_on) }
   claim if succeeds { leaks.add_findings(findings: new.leaks) returned _ }
 
@@ -45,7 +40,7 @@ fn record_survey(
   segments.mark_surveyed(caller, edit tx, id, surveyed_on)
   survey = row.required(tx.execute_one<Survey>("""
     insert into {access.surveys(caller)} (segment_id, surveyed_on, surveyed_by)
-    values ({id}, {surveyed_on}, {access.account_id(caller)}) returning *
+    values ({id}, {surveyed_on}, {caller.account_id}) returning *
     """))
 
   found = leaks.add_findings(caller, edit tx, survey, new.leaks)

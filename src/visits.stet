@@ -4,16 +4,15 @@ import json { Json }
 import sql { Row }
 import time { Date }
 import server/db { Page, Tx }
-import server/http { SignedIn }
 import server/verbs { Verbs }
-import ./access { Leaks }
+import ./access { Leaks, Member }
 import ./calendar { Day }
 import ./fields { Paging }
 import ./grades { GradeNumber }
 import ./leaks { Leak, LeakView }
 import ./standing { Refusal, Standing }
 
-pub fn add_routes(edit router: http.Router<Text>) {
+pub fn add_routes(edit router: access.Router) {
   router.query("GET /leaks/:id/visits", list_visits)
   router.change("POST /leaks/:id/regrade", regrade)
   router.change("POST /leaks/:id/repair", repair)
@@ -32,7 +31,7 @@ data Visit is Json, Row {
   deadline: Date,
 }
 
-fn list_visits(caller: SignedIn<Text>, edit tx: Tx, id: Int, paging: Paging) -> Page<Visit> {
+fn list_visits(caller: Member, edit tx: Tx, id: Int, paging: Paging) -> Page<Visit> {
   _ = error.found(tx.find<Leak>(access.leaks(caller), id))
   tx.page<Visit>(access.visits(caller).read_only().where("leak_id = {id}"), "id", paging.page())
 }
@@ -43,7 +42,7 @@ spec fn was_saved(standing: Standing) -> Bool {
 
 data Regrade is Json { grade: GradeNumber, graded_on: Day? }
 
-fn regrade(caller: SignedIn<Text>, edit tx: Tx, id: Int, sent: Regrade) -> LeakView {
+fn regrade(caller: Member, edit tx: Tx, id: Int, sent: Regrade) -> LeakView {
   claim before Standing.regraded(_, to, graded_on) {
     to.number == sent.grade and calendar.is_day_of_work(graded_on, sent.graded_on)
   }
@@ -59,7 +58,7 @@ fn regrade(caller: SignedIn<Text>, edit tx: Tx, id: Int, sent: Regrade) -> LeakV
 
 data Repair is Json { repaired_on: Day? }
 
-fn repair(caller: SignedIn<Text>, edit tx: Tx, id: Int, sent: Repair) -> LeakView {
+fn repair(caller: Member, edit tx: Tx, id: Int, sent: Repair) -> LeakView {
   claim before Standing.repaired(_, repaired_on) {
     calendar.is_day_of_work(repaired_on, sent.repaired_on)
   }
@@ -73,7 +72,7 @@ fn repair(caller: SignedIn<Text>, edit tx: Tx, id: Int, sent: Repair) -> LeakVie
 }
 
 fn record_visit(
-  caller: SignedIn<Text>,
+  caller: Member,
   edit tx: Tx,
   id: Int,
   change: fn(Standing) -> Standing fails Refusal,
@@ -86,7 +85,7 @@ fn record_visit(
   outcome: Outcome = if standing.repaired_on is none { :regraded } else { :repaired }
   tx.execute("""
     insert into {access.visits(caller)} (leak_id, visited_on, visited_by, outcome, grade, deadline)
-    values ({id}, {standing.repaired_on else standing.graded_on}, {access.account_id(caller)},
+    values ({id}, {standing.repaired_on else standing.graded_on}, {caller.account_id},
       {outcome}, {standing.grade}, {standing.deadline})
     """)
 
