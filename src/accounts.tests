@@ -75,3 +75,10 @@ test "an admin who renews their token just as it's revoked is left with none" {
     expect test_db.rows("select id from account where token_hash is not null").is_empty()
   })
 }
+
+test "an admin who tries to revoke ADMIN_TOKEN is told that it's a setting" {
+  with_server(() => {
+    refused = add_person("al", "admin").client.delete("/accounts/1/token")
+    expect refused.status() == 409 and refused.text_at("error").contains("ADMIN_TOKEN")
+  })
+}
