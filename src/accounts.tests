@@ -2,7 +2,7 @@ import keys
 import tasks
 import server/scenarios { anonymous, wait }
 import server/test_db
-import ./helpers { add_person, admin, test_keys, with_server, with_token }
+import ./helpers { Person, add_person, admin, test_keys, with_server, with_token }
 
 with scenarios
 with Keys, keys.KeyChecks = test_keys()
@@ -80,5 +80,19 @@ test "an admin who tries to revoke ADMIN_TOKEN is told that it's a setting" {
   with_server(() => {
     refused = add_person("al", "admin").client.delete("/accounts/1/token")
     expect refused.status() == 409 and refused.text_at("error").contains("ADMIN_TOKEN")
+  })
+}
+
+test "for any account, the reply says truly whether its token has ended" {
+  with_server(() => {
+    method = each("DELETE", "POST")
+    al = add_person("al", "admin")
+    people =
+      [Person { id: 1, client: admin() }] + Role.all.map(role => add_person(role.name, role.name))
+    for person in people {
+      is_reported_ended = al.client.call(method, "/accounts/{person.id}/token", "").status() < 300
+      expect person.client.get("/grades").status() == if is_reported_ended { 401 } else { 200 }
+      expect is_reported_ended or person.id == 1
+    }
   })
 }
