@@ -62,8 +62,8 @@ pub Admin is verbs.Caller<Bearer> {
   }
 }
 
-// The first migration adds this account.
-const admin_id = 1
+// The first migration adds this account, and its only token is ADMIN_TOKEN.
+pub const first_admin_id = 1
 
 data TokenOwner is Row { id: Int, role: Role }
 
@@ -76,7 +76,7 @@ pub fn sign_in(request: http.SignInRequest, admin_token: keys.Key) -> auth.SignI
   }
 
   if proof is not none {
-    first_admin = Bearer { account_id: admin_id, token_hash: none }
+    first_admin = Bearer { account_id: first_admin_id, token_hash: none }
     return auth.by_proof_lookup_with_id(proof, _ => :found(first_admin, Int(Role.admin)), id_of)
   }
 

@@ -218,5 +218,24 @@ pub Migrations is db.Schema {
       "crew",
       "exists (select 1 from account where id = crew.supervisor_id and role = 'supervisor')",
     ).ignorable(),
+    // No route can revoke a token of the first admin's, so one that's stored gets its own account.
+    db.step(
+      "move_first_admins_stored_token",
+      """
+        with moved as (
+          update account set token_hash = null from account was
+          where account.id = 1 and was.id = 1 and was.token_hash is not null
+          returning was.name, was.email, was.token_hash)
+        insert into account (name, role, email, token_hash)
+          select name, 'admin', email, token_hash from moved
+        """,
+    ).ignorable(),
+    db.step(
+      "first_admin_has_no_stored_token",
+      """
+        alter table account
+          add constraint first_admin_has_no_stored_token check (id <> 1 or token_hash is null)
+        """,
+    ).ignorable(),
   ]
 }

@@ -8,7 +8,7 @@ import server/scenarios
 import server/test_db
 import ./helpers {
   admin, is_accepted, is_refused_by, new_crew, new_leak, new_segment, set_grade, set_usual_grades,
-  test_keys, with_server, with_server_on,
+  test_keys, with_server, with_server_on, with_token,
 }
 import ./intervals { Interval }
 
@@ -175,5 +175,16 @@ test "rows from before the database checked dates are kept, and can still be cha
     expect admin().post("/leaks/1/regrade", `{"grade":2}`).text_at("deadline") == "2027-03-31"
     expect admin().post("/segments/1/surveys", `{}`).status() == 201
     expect is_refused_by("next_date_follows_latest_survey", "update segment set interval_count = 1")
+  })
+}
+
+test "a token that the first admin was given moves to an account whose token can be revoked" {
+  given: Sql = "update account set token_hash = sha256('an older token') where id = 1"
+  with_server_on(Migrations.steps[..15], [given], () => {
+    holder = with_token("holder", "an older token")
+    expect holder.get("/accounts").json_at("items.1") == `{"id":2,"name":"admin","role":"admin"}`
+    expect admin().delete("/accounts/2/token").status() == 204
+    expect holder.get("/accounts").status() == 401
+    expect not is_accepted(given)
   })
 }
