@@ -57,6 +57,8 @@ const byte_order_mark: Str = "\u{feff}"
 
 // The list only ever grows, so it's streamed. sheets.download would hold all of it in memory.
 fn send_list(by: Supervisor, edit out: http.Stream) {
+  claim before Line.of(_, day) { calendar.today returned day }
+
   today = calendar.today()
   leaks = access.leaks(by.caller).read_only()
   ids = listing.ids_as_recorded(leaks)
