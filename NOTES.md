@@ -22,7 +22,7 @@
 5. No surveyed segment goes without a next survey date, which is its interval after its latest survey.
 6. Each morning, every crew's supervisor is mailed a summary of their own crews' overdue leaks.
 7. A surveyor sees and changes only the segments and leaks of their own crew.
-8. A token that has been revoked or replaced does nothing more, even for a request that had begun to arrive.
+8. No request is acted on once its token has been revoked or replaced, even one that had begun to arrive.
 
 ## Other rules
 - A deadline is a day, and a leak is overdue from the midnight that ends it. An interval in months that lands past the end of a month ends on its last day.
