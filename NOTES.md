@@ -1,41 +1,44 @@
 # Notes
 
 ## Open questions
-1. **May a rise in severity make a deadline later?** A leak that's due tomorrow could be raised to a grade that allows 30 days. Counting afresh would give a worse leak more time, and would take an overdue leak off the report with no repair. So a rise resets the deadline to the new grade's interval from the day of the regrade, but only if that's sooner. Otherwise the deadline stays.
-2. **Does a recheck meet a deadline?** The spec calls the interval one for a "recheck or repair", but lets only a rise reset the deadline, and only a repair end an overdue leak. So a recheck that finds the same grade is recorded and moves nothing, and that leak stays overdue until it's repaired.
-3. **Should a change to a grade's interval apply to leaks that are already open?** A deadline is set when its leak is found, so it doesn't. But a survey or a rise that's entered late goes by the interval as it is when it's entered.
-4. **Should a visit be accepted after a later one has been entered?** It's refused. So if Monday's rise to grade 1, or Monday's repair, reaches the office after Tuesday's recheck, it can only be recorded as Tuesday's, and the rise's deadline is a day late. The alternative is to work the deadline out again from all of the visits, in order of their days.
-5. **Should a supervisor be able to correct a mistake?** Nothing that's recorded can be undone. A survey that's entered on the wrong segment puts off that segment's next date by its whole interval, and a repair that's entered on the wrong leak takes that one off the report. The alternative is a way to void an entry, which keeps it on record.
-6. **Should a supervisor whose token has been revoked still be mailed?** They are, with the places of leaks, until their crews are given to another. Stopping it would leave those crews' summary with nobody, unless a revocation were refused until they've been handed over.
-7. **Should someone who's given their first crew after 06:00 be mailed that day?** They aren't. If the old supervisor's mail was held up, as when the relay is down, it then leaves that crew out, so nobody may be told of its leaks until the next morning.
-8. **Should a browser have a session of its own?** Its cookie is the supervisor's token, and there's no signing out. The browser drops it after 12 hours, but someone who copies it from there can use the whole API as that supervisor, until the token is replaced.
-9. **Is the CSV for a person or for the regulator's software?** It's written for a spreadsheet, so text that one would run, or take for a number, gets a `'`. That includes a location such as `41.8781, -87.6298`, and software would keep the `'`. Text such as `MAR12` or `1 May` gets none, so a spreadsheet may still turn it into a date. The alternative is exact text for software, and an xlsx file for people.
-10. **When are two names the same?** Only when they're typed exactly alike. So `Elm St`, `elm st` and `Elm St` with a space after it can be three segments, which are hard to tell apart in the reports. The alternative is to ignore case, spaces at the ends and how an accent was typed.
-11. **May a surveyor tell how much work other crews record?** Segments, surveys, leaks and visits are numbered across all crews, so a gap in the ids shows roughly how many. The alternative is random ids, which are harder to read out.
-12. **Should a write that's sent again after a handover get its first reply?** For 24 hours it does, under its `Idempotency-Key`, so the surveyor learns that their work was saved, and sees nothing newer. After that it counts as a new write, so a device that retries for longer can record a survey twice.
+None.
 
 ## Rules that must always hold
 1. A leak's deadline is the day that it was found, plus its grade's interval.
-2. A regrade moves the deadline only when severity rises, and never gives a leak more time. A rise leaves it no longer than its new grade allows.
+2. A regrade moves the deadline only when severity rises. No regrade, however late it's entered, gives a leak more time or reopens a repaired one. One that's a rise when it's entered leaves the leak no longer than its new grade allows.
 3. A leak is in the overdue report exactly when its deadline has passed and it hasn't been repaired.
 4. Every leak lies on a segment that exists, and stays on record for the regulator.
 5. No surveyed segment goes without a next survey date, which is its interval after its latest survey.
 6. Each morning, every crew's supervisor is mailed a summary of their own crews' overdue leaks.
 7. A surveyor sees and changes only the segments and leaks of their own crew.
 8. No request is acted on once its token has been revoked or replaced, even one that had begun to arrive.
+9. Whoever copies a browser's cookie can only read the reports, and only until that session ends.
+10. The exact filing reads back as exactly what was entered.
 
 ## Other rules
 - A deadline is a day, and a leak is overdue from the midnight that ends it. An interval in months that lands past the end of a month ends on its last day.
 - Grades are numbered from 1 to 99, and there are none until an admin sets them. An interval is at most 9,999 days or months, and a segment's is at least a day.
-- Work can be entered late under its real day, back to 1900. A leak's visits have to be entered in order, but surveys needn't be.
-- A repair can't be undone. A leak that comes back, or was closed by mistake, is recorded as a new one.
+- A change to a grade's interval moves no deadline. A survey or a rise that's entered late goes by the interval as it is when it's entered.
+- Work can be entered late under its real day, back to 1900, and surveys in any order.
+- A regrade may be for any day from the one that the leak was found up to today, even if later visits are in. A repaired leak takes one only for a day before its repair. Any other past day gets 409, as does a repair that's dated before the latest regrade.
+- Regrades count in order of their days, and within a day in order of entry. A leak's `grade` and `graded_on` are those of the last in that order.
+- A regrade is a rise if it's more severe than the grade just before it in that order. A rise leaves the sooner of the present deadline and its grade's interval after its own day, so it never makes a deadline later. Other visits aren't worked out again.
+- A recheck that finds the same grade is recorded and moves no deadline, so an overdue leak stays overdue until it's repaired.
+- Visits are listed as they were entered. Each shows the grade that it found, and the deadline that its entry left. A repair shows the grade that the leak had when it was entered.
+- Nothing that's recorded can be undone, even a survey on the wrong segment. A leak that comes back, or was closed by mistake, is recorded as a new one.
 - A segment that has never been surveyed has no next date, and counts as due. Only such a segment can be deleted.
 - Changing a segment's interval moves its next date. Giving it to another crew takes its surveys and leaks along, in the reports and the filing too.
 - A surveyor who moves to another crew loses the old one's segments and leaks at once, even those that they recorded, and one with no crew reaches none.
-- No two segments, and no two crews, have the same name. A name is one line of up to 100 characters, a location is one of up to 500, and a request is at most 64 KiB.
+- No two segments, and no two crews, have the same name, and names are the same only if they're typed exactly alike. A name is one line of up to 100 characters, a location is one of up to 500, and a request is at most 64 KiB.
+- Segments, surveys, leaks and visits are numbered across all crews, so a gap in the ids shows a surveyor roughly how much others record.
+- A write that's sent again under its `Idempotency-Key` gets its first reply for 24 hours, even after a handover. After that it counts as a new write.
 - A report lists the leaks that belonged in it when it was asked for. One that's regraded or repaired while it's being sent keeps its place, and may show its newer details.
-- The CSV has every leak of every year.
+- The CSV has every leak of every year. With `?text=exact` it has the same rows and columns, with all text as it was entered and no byte-order mark. Any other value of `text`, even an empty one, gets 400.
 - The morning mail is sent even if nothing is overdue. It counts overdue leaks by crew and grade, and lists the worst 20, as they are when it's sent.
+- A supervisor is mailed until their crews are handed over, even if their token has been revoked.
+- Someone who's given their first crew after 06:00 isn't mailed until the next morning, and the old supervisor's mail leaves that crew out if it's sent late.
 - A missed morning run is made once, when the server next starts. A mail that can't be sent is tried until the next morning's replaces it, unless the relay refuses it for good, which is logged. A crash can send one twice.
-- An account's role never changes. When its token ends, a download that's under way stops within about 30 seconds.
-- A browser's cookie reaches only the reports, and ADMIN_TOKEN doesn't work there.
+- An account's role never changes. When its token or a browser's session ends, a download that's under way stops within about 30 seconds.
+- Signing in gives a browser a session of its own, whose cookie reveals no token and never works as one. A token doesn't work as a cookie, and ADMIN_TOKEN can't sign in.
+- A session ends 12 hours after signing in, when the token that began it is revoked or replaced, or on signing out, which ends that one alone. Nothing else ends it, neither a restart nor another sign-in on the same browser, and it works on every copy of the server.
+- A request for a report that has no bearer token and no live session gets a 303 to `/sign-in` if its `Accept` header names `text/html`, and otherwise 401.
