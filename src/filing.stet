@@ -55,8 +55,14 @@ fn Line.of(entry: Entry, today: Date) -> Line {
 // Without it, Excel shows letters outside ASCII wrongly.
 const byte_order_mark: Str = "\u{feff}"
 
+// `?text=exact` asks for the file for software. An empty `text` is refused, and doesn't count as
+// none.
+type TextForm = exact
+data Wanted { text: TextForm? }
+Wanted is http.Query { null_is_none = false }
+
 // The list only ever grows, so it's streamed. sheets.download would hold all of it in memory.
-fn send_list(by: Supervisor, edit out: http.Stream) {
+fn send_list(by: Supervisor, edit out: http.Stream, wanted: Wanted) {
   claim before Line.of(_, day) { calendar.today returned day }
 
   today = calendar.today()
@@ -66,9 +72,11 @@ fn send_list(by: Supervisor, edit out: http.Stream) {
   file = http.bytes(200, sheets.content_type, []).as_attachment("leaks-{today}.csv")
 
   out.send_with(file, to => {
-    var sheet = csv.Writer.for_people(',')
+    is_exact = wanted.text is some(:exact)
+    var sheet = if is_exact { csv.Writer.for_programs(',') } else { csv.Writer.for_people(',') }
+    if not is_exact { to.add(byte_order_mark) }
     sheet.write_header<Line>()
-    to.add("{byte_order_mark}{sheet.take_text()}")
+    to.add(sheet.take_text())
     listing.each_batch(rows, ids, batch => {
       for entry in batch {
         sheet.write_record(Line.of(entry, today)) catch _ { panic("each field fits in a cell") }

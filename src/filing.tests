@@ -1,7 +1,9 @@
+import json
 import keys
 import server/scenarios
+import ./fields { Location, Name }
 import ./helpers {
-  admin, new_crew, new_leak, new_segment, set_usual_grades, test_keys, with_server,
+  admin, new_crew, new_leak, new_segment, set_grade, set_usual_grades, test_keys, with_server,
 }
 
 with scenarios
@@ -39,4 +41,59 @@ test "a surveyor's text stays in its cell, and can't run as a formula" {
     lines = csv.decode<Line>(admin().get("/reports/leaks.csv").body, ',')
     expect lines.map(line => line.location) == [`'=SUM(1), "rear"`]
   })
+}
+
+const exact_path: Str = "/reports/leaks.csv?text=exact"
+
+test "the exact filing has coordinates, stations and formulas as they were entered" {
+  with_server(() => {
+    expect "\u{feff}{admin().get(exact_path).body}" == header
+
+    set_usual_grades()
+    north = new_crew("north")
+    elm = new_segment(north, "Elm St")
+    places: List<Text> = ["41.8781, -87.6298", "12+50", "=1+1", "007", `'Old "Mill" Rd`]
+    for place in places { _ = new_leak(north, elm, 3, "2026-03-01", at: place) }
+
+    file = admin().get(exact_path).body
+    exact = csv.decode<Line>(file, ',')
+    expect file.starts_with("leak") and exact.map(line => line.location) == places
+    expect file.contains(`,north,"41.8781, -87.6298",`) and file.contains(`,"'Old ""Mill"" Rd",`)
+
+    marked = csv.decode<Line>(admin().get("/reports/leaks.csv").body, ',')
+    expect marked[..4] == exact[..4].map(line => Line { ..line, location: "'{line.location}" })
+    expect marked.size == 5 and north.surveyor.client.get(exact_path).status() == 403
+  })
+}
+
+test "any other value of text is refused" {
+  with_server(() => {
+    for query in ["text=raw", "text=", "text", "text=Exact", "text=exact&text=raw"] {
+      expect admin().get("/reports/leaks.csv?{query}").status() == 400
+    }
+  })
+}
+
+fn check_exact(crew: Str, segment: Str, location: Str) {
+  with_server(() => {
+    set_grade(1, 0, :days)
+    north = new_crew("north")
+    renamed = admin().patch("/crews/{north.id}", json.object().put("name", crew).finish())
+    expect renamed.status() == 200
+    _ = new_leak(north, new_segment(north, segment), 1, "2027-03-01", at: location)
+
+    rows = csv.rows(admin().get(exact_path).body, ',')
+    expect rows.size == 2 and rows[1][1] == segment and rows[1][2] == crew
+    expect rows[1][3] == location
+  })
+}
+
+test "the exact filing keeps spaces, marks and accents in each of its texts" {
+  text = each(" -1 ", "@a;b", `"`, "''=1", "Ri\u{301}o, 東", `\N`)
+  check_exact(text, text, text)
+}
+
+test "any text reads back from the exact filing" (crew: Name, segment: Name, location: Location) {
+  set_time_limit(5m)
+  check_exact(crew, segment, location)
 }
