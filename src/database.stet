@@ -237,5 +237,56 @@ pub Migrations is db.Schema {
           add constraint first_admin_has_no_stored_token check (id <> 1 or token_hash is null)
         """,
     ).ignorable(),
+    // A regrade that's entered after a later one leaves the leak's grade alone, so check_rise
+    // doesn't see it. This gives the day by which such a visit made its leak due, or null if it was
+    // no rise.
+    db.step(
+      "create_end_of_late_rise",
+      """
+        create function end_of_late_rise(late visit) returns date language sql stable
+        return (
+          select end_of_interval(late.visited_on, interval_count, interval_unit)
+          from leak, grade
+          where leak.id = late.leak_id and grade.number = late.grade
+            and late.outcome = 'regraded' and late.visited_on < leak.graded_on
+            and late.grade < coalesce((
+              select earlier.grade from visit earlier
+              where earlier.leak_id = late.leak_id and earlier.outcome = 'regraded'
+                and (earlier.visited_on, earlier.id) < (late.visited_on, late.id)
+              order by earlier.visited_on desc, earlier.id desc limit 1), leak.found_grade))
+        """,
+    ).ignorable(),
+    // Between them, these make a late rise leave exactly the sooner of the two deadlines, and let
+    // nothing else move one that check_rise doesn't see. They read the grades, so like it they're
+    // plain triggers, and they wait for the commit, when both the leak and its visit have been
+    // saved.
+    db.step(
+      "check_late_rises",
+      """
+        create function check_late_rise() returns trigger language plpgsql as $$
+        begin
+          if (select deadline from leak where id = new.leak_id) > end_of_late_rise(new) then
+            raise using errcode = '23R01', constraint = 'rise_resets_the_deadline';
+          end if;
+          return null;
+        end $$;
+        create function check_moved_deadline() returns trigger language plpgsql as $$
+        begin
+          if new.deadline > old.deadline or not exists (
+            select 1 from visit
+            where leak_id = new.id and deadline = new.deadline and end_of_late_rise(visit) = deadline)
+          then
+            raise using errcode = '23R01', constraint = 'deadline_moves_only_on_a_rise';
+          end if;
+          return null;
+        end $$;
+        create constraint trigger check_moved_deadline after update on leak initially deferred
+          for each row when (new.deadline <> old.deadline and new.grade >= old.grade)
+          execute function check_moved_deadline();
+        create constraint trigger check_late_rise after insert on visit initially deferred
+          for each row execute function check_late_rise()
+        """,
+    ).ignorable(),
+    db_rules.drop("deadline_moves_only_on_a_rise").ignorable(),
   ]
 }

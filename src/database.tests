@@ -83,6 +83,38 @@ test "the database takes a rise only with the sooner of the old deadline and the
   })
 }
 
+// Records a regrade, and gives the leak a deadline, without changing its grade.
+fn add_late_regrade(grade: Sql, day: Sql, deadline: Sql) -> Sql {
+  """
+    with moved as (update leak set deadline = {deadline} returning deadline)
+    insert into visit (leak_id, visited_on, visited_by, outcome, grade, deadline)
+    select 1, {day}, 1, 'regraded', {grade}, deadline from moved
+    """
+}
+
+test "the database takes a late regrade only with the deadline that the grade before it gives" {
+  with_mild_leak(() => {
+    _ = admin().post("/leaks/1/regrade", `{"grade":3,"graded_on":"2027-02-20"}`)
+    (moves, resets) = ("deadline_moves_only_on_a_rise", "rise_resets_the_deadline")
+    expect is_refused_by(resets, add_late_regrade("2", "'2027-02-01'", "deadline"))
+    expect is_refused_by(moves, add_late_regrade("2", "'2027-02-01'", "'2027-03-02'"))
+    expect not is_accepted(add_late_regrade("2", "'2027-02-01'", "'2027-03-04'"))
+    expect is_accepted(add_late_regrade("2", "'2027-02-01'", "'2027-03-03'"))
+
+    // A rise gives no more time.
+    set_grade(1, 60, :days)
+    expect is_refused_by(moves, add_late_regrade("1", "'2027-02-15'", "'2027-04-16'"))
+    expect is_accepted(add_late_regrade("1", "'2027-02-15'", "deadline"))
+
+    // On February 10 the leak was already of grade 2, and on January 20 it wasn't.
+    set_grade(2, 5, :days)
+    expect is_refused_by(moves, add_late_regrade("2", "'2027-02-10'", "'2027-02-15'"))
+    expect is_accepted(add_late_regrade("2", "'2027-02-10'", "deadline"))
+    expect is_refused_by(moves, "update leak set deadline = '2027-02-06'")
+    expect is_accepted(add_late_regrade("2", "'2027-01-20'", "'2027-01-25'"))
+  })
+}
+
 test "the database keeps how a leak was found, and the order of its visits" {
   with_mild_leak(() => {
     rule = "leak_keeps_its_history"

@@ -28,8 +28,13 @@ import ./visits
 
 // These hold for every route, including any that's added later. The database checks a deadline
 // against the day that it's given, but can't tell whether that day has come.
-claim before Standing.regraded(_, to, day) inside db.change {
+claim before Standing.regraded(_, to, day, _) inside db.change {
   calendar.has_come(day) and any grades.all returned scale { scale.has(to) }
+}
+
+// A regrade that isn't entered after a later one is compared with the leak's present grade.
+claim before Standing.regraded(leak, _, day, previous) inside db.change {
+  day < leak.graded_on or previous == leak.grade
 }
 
 claim before Standing.repaired(_, day) inside db.change { calendar.has_come(day) }

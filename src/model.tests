@@ -71,16 +71,21 @@ data ModelSegment { id: Int, crew: Which, interval: Interval, surveys: List<Date
 
 fn ModelSegment.next_survey(self) -> Date? { @surveys.max().map(last => end_of(@interval, last)) }
 
+data ModelVisit { day: Date, grade: Level, due: Date }
+
 data ModelLeak {
   id: Int,
   segment: Which,
   found: Date,
   found_grade: Level,
-  seen: Date,
-  grade: Level,
   due: Date,
   repaired: Date? = none,
+  gradings: List<(Date, Level)>,  // Its finding and its regrades, by day and then by entry.
+  visits: List<ModelVisit> = [],  // As they were entered.
 }
+
+fn ModelLeak.seen(self) -> Date { @gradings[@gradings.size - 1].0 }
+fn ModelLeak.grade(self) -> Level { @gradings[@gradings.size - 1].1 }
 
 data Model {
   people: List<TestCrew>,  // Each crew's first supervisor and surveyor, who may since have moved.
@@ -101,7 +106,7 @@ fn Model.reaches(self, by: Worker, segment: Which) -> Bool {
 fn Model.is_late(self, leak: ModelLeak) -> Bool { leak.repaired is none and @today > leak.due }
 
 fn Model.late_leaks(self) -> List<ModelLeak> {
-  @leaks.filter(leak => @is_late(leak)).sorted_by(leak => (leak.grade, leak.due, leak.id))
+  @leaks.filter(leak => @is_late(leak)).sorted_by(leak => (leak.grade(), leak.due, leak.id))
 }
 
 fn Model.crew_name(self, leak: ModelLeak) -> Text { crew_names[@segments[leak.segment].crew] }
@@ -110,8 +115,13 @@ fn Model.status_of_work(self, by: Worker, segment: Which, day: Date, success: In
   if day > @today { 400 } else if not @reaches(by, segment) { 404 } else { success }
 }
 
-fn Model.status_of_visit(self, by: Worker, leak: ModelLeak, day: Date) -> Int {
-  is_in_order = leak.repaired is none and day >= leak.seen
+fn Model.status_of_regrade(self, by: Worker, leak: ModelLeak, day: Date) -> Int {
+  was_leaking = day >= leak.found and leak.repaired is none
+  @status_of_work(by, leak.segment, day, if was_leaking { 200 } else { 409 })
+}
+
+fn Model.status_of_repair(self, by: Worker, leak: ModelLeak, day: Date) -> Int {
+  is_in_order = leak.repaired is none and day >= leak.seen()
   @status_of_work(by, leak.segment, day, if is_in_order { 200 } else { 409 })
 }
 
@@ -124,7 +134,7 @@ fn Model.mail_for(self, supervisor: Int) -> List<Text> {
   var lines: List<Text> = ["Your crews have {late.size} overdue {noun} on {@today}.", ""]
   for crew in crew_names {
     for grade in 1..=3 {
-      count = late.count(leak => @crew_name(leak) == crew and leak.grade == grade)
+      count = late.count(leak => @crew_name(leak) == crew and leak.grade() == grade)
       if count > 0 { lines.push("{crew}: {count} of grade {grade}") }
     }
   }
@@ -132,7 +142,7 @@ fn Model.mail_for(self, supervisor: Int) -> List<Text> {
   lines.append(["", "Worst first:"])
   for leak in late.first_items(20) {
     place = "{segment_names[leak.segment]}, x ({@crew_name(leak)})"
-    lines.push("Leak {leak.id}, grade {leak.grade}, due {leak.due}: {place}")
+    lines.push("Leak {leak.id}, grade {leak.grade()}, due {leak.due}: {place}")
   }
 
   if late.size > 20 { lines.push("The overdue report has {late.size - 20} more.") }
@@ -188,27 +198,39 @@ fn Model.act(edit self, action: Action) {
       @segments[segment].surveys.push(day)
       grade = found else return
       (id, due) = (reply.int_at("leaks.0.id"), end_of(@allowed[grade - 1], day))
-      @leaks.push(ModelLeak { id, segment, found: day, found_grade: grade, seen: day, grade, due })
+      @leaks.push(ModelLeak {
+        id,
+        segment,
+        found: day,
+        found_grade: grade,
+        due,
+        gradings: [(day, grade)],
+      })
     }
     :regrade(by, which, grade, when) => {
       (at, day) = (@leaks.size - 1 - which, plus_days(@today, -when.days_ago))
       body = "\{\"grade\":{grade},\"graded_on\":\"{day}\"}"
       status = @client(by).post("/leaks/{@leaks[at].id}/regrade", body).status()
-      expect status == @status_of_visit(by, @leaks[at], day)
+      expect status == @status_of_regrade(by, @leaks[at], day)
       if status != 200 { return }
 
       reset = end_of(@allowed[grade - 1], day)
       edit leak = @leaks[at]
-      if grade < leak.grade and reset < leak.due { leak.due = reset }
-      leak.grade = grade
-      leak.seen = day
+      place = leak.gradings.count(grading => grading.0 <= day)
+      leak.gradings.insert(place, (day, grade))
+      if grade < leak.gradings[place - 1].1 and reset < leak.due { leak.due = reset }
+      leak.visits.push(ModelVisit { day, grade, due: leak.due })
     }
     :repair(by, which, when) => {
       (at, day) = (@leaks.size - 1 - which, plus_days(@today, -when.days_ago))
       status =
         @client(by).post("/leaks/{@leaks[at].id}/repair", "\{\"repaired_on\":\"{day}\"}").status()
-      expect status == @status_of_visit(by, @leaks[at], day)
-      if status == 200 { @leaks[at].repaired = day }
+      expect status == @status_of_repair(by, @leaks[at], day)
+      if status != 200 { return }
+
+      edit leak = @leaks[at]
+      leak.repaired = day
+      leak.visits.push(ModelVisit { day, grade: leak.grade(), due: leak.due })
     }
     :set_grade(grade, count, unit) => {
       set_grade(grade, count, unit)
@@ -270,7 +292,7 @@ fn Model.check_report(self) {
     .map(row => row.cut_text("</td></tr>").0.replace("</td><td>", ","))
   expect page.contains("End of the report")
   expect rows == @late_leaks().map(leak => {
-    "{leak.id},{leak.grade},{leak.due},{time.days_between(leak.due, @today)},{@crew_name(leak)},"
+    "{leak.id},{leak.grade()},{leak.due},{time.days_between(leak.due, @today)},{@crew_name(leak)},"
       + "{segment_names[leak.segment]},x,{leak.found}"
   })
 }
@@ -287,7 +309,7 @@ fn Model.check_filing(self) {
     }
 
     "{leak.id},{segment_names[leak.segment]},{@crew_name(leak)},x,{leak.found},{leak.found_grade},"
-      + "{leak.seen},{leak.grade},{leak.due},{ending}"
+      + "{leak.seen()},{leak.grade()},{leak.due},{ending}"
   })
 }
 
@@ -310,6 +332,15 @@ fn Model.check_lists(self, by: Worker) {
   }
 
   expect column(client.get("/segments?due_by={@today}"), "id") == due
+}
+
+fn Model.check_visits(self) {
+  for leak in @leaks {
+    visits = admin().get("/leaks/{leak.id}/visits")
+    expect column(visits, "visited_on") == leak.visits.map(visit => "\"{visit.day}\"")
+    expect column(visits, "grade") == leak.visits.map(visit => "{visit.grade}")
+    expect column(visits, "deadline") == leak.visits.map(visit => "\"{visit.due}\"")
+  }
 }
 
 fn Model.check_next_surveys(self) {
@@ -338,12 +369,26 @@ fn check_history(actions: [Action]) {
       for who in 0..3 { model.check_lists(:surveyor(who)) }
       expect since.outgoing_calls("MAIL").size == model.mails_sent
     }
+
+    model.check_visits()
   })
 }
 
 test "the server agrees with a plain model" (actions: Actions) {
   set_time_limit(5m)
   check_history(actions)
+}
+
+// Few histories of every kind of action have many visits to one leak, so these have nothing else.
+type Step = regrade(Level, When) | set_grade(Level, Few)
+type Steps = List<Step> where it.size <= 12
+
+test "the server agrees with a plain model when a leak's visits come in any order" (steps: Steps) {
+  set_time_limit(5m)
+  check_history(steps.map(step => match step {
+    :regrade(grade, when) => Action.regrade(:supervisor, 0, grade, when)
+    :set_grade(grade, days) => Action.set_grade(grade, days, :days)
+  }))
 }
 
 test "the server agrees with a plain model at the ends of months, and through handovers" {

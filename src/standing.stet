@@ -4,7 +4,7 @@ import sql { Row }
 import time { Date }
 import ./grades { Grade, GradeNumber }
 
-// `graded_on` is the day of the latest visit, and `deadline` is the last day that's in time.
+// `graded_on` is the latest day on which it was graded, and `deadline` is the last that's in time.
 pub type Standing {
   pub readonly found_on: Date,
   pub readonly found_grade: GradeNumber,
@@ -36,26 +36,28 @@ pub fn Standing.found(grade: Grade, day: Date) -> Standing {
 
 pub type Refusal = already_repaired | before_last_visit
 
-fn Standing.check_visit(self, day: Date) {
-  if @repaired_on is not none { fail Refusal.already_repaired }
-  if day < @graded_on { fail Refusal.before_last_visit }
-}
+// Regrades count in order of their days, and `previous` is the grade just before this one in that
+// order. A rise from it resets the deadline, unless that would give a worse leak more time.
+pub fn Standing.regraded(self, to: Grade, day: Date, previous: GradeNumber) -> Standing {
+  claim fails == (@repaired_on is not none or day < @found_on)
 
-// A rise in severity resets the deadline, unless that would give a worse leak more time (NOTES.md).
-pub fn Standing.regraded(self, to: Grade, day: Date) -> Standing {
-  claim fails == (@repaired_on is not none or day < @graded_on)
-  claim if succeeds {
+  // The leak takes the grade unless it already has a later one.
+  claim if succeeds and day >= @graded_on {
     result == Standing { ..self, graded_on: day, grade: to.number, deadline: result.deadline }
   }
 
+  claim if succeeds and day < @graded_on {
+    result == Standing { ..self, deadline: result.deadline }
+  }
+
   // The deadline moves only when severity rises.
-  claim if succeeds and to.number >= @grade { result.deadline == @deadline }
-  claim if succeeds and to.number < @grade {
+  claim if succeeds and to.number >= previous { result.deadline == @deadline }
+  claim if succeeds and to.number < previous {
     result.deadline == @deadline or result.deadline == to.interval.after(day)
   }
 
   // A leak that has got worse never has longer than its new grade allows.
-  claim if succeeds and to.number < @grade { result.deadline <= to.interval.after(day) }
+  claim if succeeds and to.number < previous { result.deadline <= to.interval.after(day) }
 
   // No regrade buys time, or takes a leak off the overdue report.
   claim if succeeds { result.deadline <= @deadline }
@@ -63,9 +65,12 @@ pub fn Standing.regraded(self, to: Grade, day: Date) -> Standing {
     if succeeds and @is_overdue(today) { result.is_overdue(today) }
   }
 
-  @check_visit(day)
-  is_worse = to.number < @grade
-  deadline = if is_worse { min(@deadline, to.interval.after(day)) } else { @deadline }
+  if @repaired_on is not none { fail Refusal.already_repaired }
+  if day < @found_on { fail Refusal.before_last_visit }
+
+  is_rise = to.number < previous
+  deadline = if is_rise { min(@deadline, to.interval.after(day)) } else { @deadline }
+  if day < @graded_on { return Standing { ..self, deadline } }
   Standing { ..self, graded_on: day, grade: to.number, deadline }
 }
 
@@ -73,7 +78,8 @@ pub fn Standing.repaired(self, day: Date) -> Standing {
   claim fails == (@repaired_on is not none or day < @graded_on)
   claim if succeeds { result == Standing { ..self, repaired_on: day } }
 
-  @check_visit(day)
+  if @repaired_on is not none { fail Refusal.already_repaired }
+  if day < @graded_on { fail Refusal.before_last_visit }
   Standing { ..self, repaired_on: day }
 }
 

@@ -21,7 +21,7 @@ pub fn add_routes(edit router: access.Router) {
 type Outcome = regraded | repaired
 Outcome is Row
 
-// The grade and the deadline are those that the visit left the leak with.
+// `grade` is the one that the visit found, and `deadline` is the one that its entry left.
 data Visit is Json, Row {
   id: Int,
   visited_on: Date,
@@ -43,7 +43,7 @@ spec fn was_saved(standing: Standing) -> Bool {
 data Regrade is Json { grade: GradeNumber, graded_on: Day? }
 
 fn regrade(caller: Member, edit tx: Tx, id: Int, sent: Regrade) -> LeakView {
-  claim before Standing.regraded(_, to, graded_on) {
+  claim before Standing.regraded(_, to, graded_on, _) {
     to.number == sent.grade and calendar.is_day_of_work(graded_on, sent.graded_on)
   }
 
@@ -53,7 +53,21 @@ fn regrade(caller: Member, edit tx: Tx, id: Int, sent: Regrade) -> LeakView {
 
   day = calendar.day_of_work("graded_on", sent.graded_on, calendar.today())
   grade = grades.pick(grades.all(edit tx), sent.grade)
-  record_visit(caller, edit tx, id, standing => standing.regraded(grade, day))
+  leak = error.found(tx.find<Leak>(access.leaks(caller), id))
+  previous = grade_on(caller, edit tx, leak, day)
+  standing = leak.standing.regraded(grade, day, previous) catch refusal { fail conflict(refusal) }
+  record_visit(caller, edit tx, leak, standing, :regraded, day, grade.number)
+}
+
+// The leak's grade at the end of `day`, going by the regrades that have been entered so far.
+fn grade_on(caller: Member, edit tx: Tx, leak: Leak, day: Date) -> GradeNumber {
+  if day >= leak.standing.graded_on { return leak.standing.grade }
+  tx.one<GradeNumber>("""
+    select grade from {access.visits(caller)}
+    where leak_id = {leak.id} and outcome = 'regraded' and visited_on <= {day}
+    order by visited_on desc, id desc limit 1
+    """)
+    else leak.standing.found_grade
 }
 
 data Repair is Json { repaired_on: Day? }
@@ -68,25 +82,25 @@ fn repair(caller: Member, edit tx: Tx, id: Int, sent: Repair) -> LeakView {
   }
 
   day = calendar.day_of_work("repaired_on", sent.repaired_on, calendar.today())
-  record_visit(caller, edit tx, id, standing => standing.repaired(day))
+  leak = error.found(tx.find<Leak>(access.leaks(caller), id))
+  standing = leak.standing.repaired(day) catch refusal { fail conflict(refusal) }
+  record_visit(caller, edit tx, leak, standing, :repaired, day, standing.grade)
 }
 
 fn record_visit(
   caller: Member,
   edit tx: Tx,
-  id: Int,
-  change: fn(Standing) -> Standing fails Refusal,
+  before: Leak,
+  standing: Standing,
+  outcome: Outcome,
+  day: Date,
+  grade: GradeNumber,
 ) -> LeakView {
-  before = error.found(tx.find<Leak>(access.leaks(caller), id))
-  standing = change(before.standing) catch refusal { fail conflict(refusal) }
   after = Leak { ..before, standing }
   tx.save(access.leaks(caller), before, after)
-
-  outcome: Outcome = if standing.repaired_on is none { :regraded } else { :repaired }
   tx.execute("""
     insert into {access.visits(caller)} (leak_id, visited_on, visited_by, outcome, grade, deadline)
-    values ({id}, {standing.repaired_on else standing.graded_on}, {caller.account_id},
-      {outcome}, {standing.grade}, {standing.deadline})
+    values ({before.id}, {day}, {caller.account_id}, {outcome}, {grade}, {standing.deadline})
     """)
 
   after.view(calendar.today())

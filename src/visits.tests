@@ -2,8 +2,8 @@ import keys
 import tasks
 import server/scenarios
 import ./helpers {
-  TestCrew, is_refused_by, new_crew, new_leak, new_segment, set_usual_grades, test_keys,
-  with_server,
+  TestCrew, admin, is_refused_by, new_crew, new_leak, new_segment, set_grade, set_usual_grades,
+  test_keys, with_server,
 }
 
 with scenarios
@@ -72,6 +72,108 @@ test "of regrades at the same time, the worst sets the deadline, and of repairs,
     expect ann.get("/leaks/1/visits").int_at("items.size") == 4
   })
 }
+
+// ## Regrades that are entered late
+
+// Leaks 1 and 2 are of grade 3, were found on 2026-03-01, and are due on 09-01.
+fn with_last_years_leaks(scene: fn()) {
+  with_server(() => {
+    set_usual_grades()
+    north = new_crew("north")
+    elm = new_segment(north, "Elm St")
+    for _ in 0..2 { _ = new_leak(north, elm, 3, "2026-03-01") }
+    scene()
+  })
+}
+
+fn send_regrade(id: Int, grade: Int, day: Str) -> scenarios.Reply {
+  admin().post("/leaks/{id}/regrade", "\{\"grade\":{grade},\"graded_on\":\"2026-{day}\"}")
+}
+
+fn send_repair(id: Int, day: Str) -> scenarios.Reply {
+  admin().post("/leaks/{id}/repair", "\{\"repaired_on\":\"2026-{day}\"}")
+}
+
+fn describe(reply: scenarios.Reply, day_field: Str = "graded_on", at: Str = "") -> Text {
+  (grade, day) = (reply.int_at("{at}grade"), reply.text_at("{at}{day_field}"))
+  "grade {grade} on {day}, due {reply.text_at("{at}deadline")}".replace("2026-", "")
+}
+
+fn visits_to(id: Int) -> List<Text> {
+  list = admin().get("/leaks/{id}/visits")
+  List.filled_by(list.int_at("items.size"), i => describe(list, "visited_on", "items.{i}."))
+}
+
+test "a rise that's entered after a later recheck sets the deadline, but not the grade" {
+  with_last_years_leaks(() => {
+    _ = send_regrade(1, 3, "04-07")
+    late = send_regrade(1, 1, "04-06")
+    expect late.status() == 200 and describe(late) == "grade 3 on 04-07, due 04-06"
+    expect visits_to(1) == ["grade 3 on 04-07, due 09-01", "grade 1 on 04-06, due 04-06"]
+  })
+}
+
+test "a late rise leaves the sooner of the two deadlines" {
+  with_last_years_leaks(() => {
+    for id in [1, 2] { _ = send_regrade(id, 1, "05-20") }
+    expect describe(send_regrade(1, 2, "04-01")) == "grade 1 on 05-20, due 05-01"
+    expect describe(send_regrade(2, 2, "05-10")) == "grade 1 on 05-20, due 05-20"
+  })
+}
+
+test "a late regrade to the grade that the leak had on that day is no rise" {
+  with_last_years_leaks(() => {
+    _ = send_regrade(1, 2, "04-01")
+    _ = send_regrade(1, 3, "04-20")
+    set_grade(2, 5, :days)
+    expect describe(send_regrade(1, 2, "04-10")) == "grade 3 on 04-20, due 05-01"
+  })
+}
+
+test "within a day, regrades count as they're entered, and earlier entries aren't redone" {
+  with_last_years_leaks(() => {
+    _ = send_regrade(1, 3, "04-20")
+    _ = send_regrade(1, 2, "04-10")
+    set_grade(2, 5, :days)
+    expect describe(send_regrade(1, 2, "04-10")) == "grade 3 on 04-20, due 05-10"
+    expect describe(send_regrade(1, 3, "04-10")) == "grade 3 on 04-20, due 05-10"
+    expect describe(send_regrade(1, 3, "04-05")) == "grade 3 on 04-20, due 05-10"
+    expect describe(send_regrade(1, 2, "04-10")) == "grade 3 on 04-20, due 04-15"
+    expect describe(send_regrade(1, 1, "04-20")) == "grade 1 on 04-20, due 04-15"
+  })
+}
+
+test "a repair before the latest regrade, or a regrade before the finding, changes nothing" {
+  with_last_years_leaks(() => {
+    rechecked = send_regrade(1, 3, "09-02")
+    expect send_repair(1, "09-01").status() == 409 and send_regrade(1, 1, "02-28").status() == 409
+    expect admin().get("/leaks/1").body == rechecked.body
+    expect visits_to(1) == ["grade 3 on 09-02, due 09-01"]
+  })
+}
+
+// The milder regrade would make the other a rise, so that depends on which is entered first.
+test "late regrades at the same time count in the order that they're listed" {
+  with_last_years_leaks(() => {
+    _ = send_regrade(1, 2, "04-01")
+    _ = send_regrade(1, 3, "04-20")
+    set_grade(2, 5, :days)
+    _ = simulate(
+      only: [],
+      () => tasks.all(() => send_regrade(1, 3, "04-05"), () => send_regrade(1, 2, "04-10")),
+    )
+
+    (late, leak) = (visits_to(1), describe(admin().get("/leaks/1")))
+    if late[2] == "grade 3 on 04-05, due 05-01" {
+      expect late[3] == "grade 2 on 04-10, due 04-15" and leak == "grade 3 on 04-20, due 04-15"
+    } else {
+      expect late[2..] == ["grade 2 on 04-10, due 05-01", "grade 3 on 04-05, due 05-01"]
+      expect leak == "grade 3 on 04-20, due 05-01"
+    }
+  })
+}
+
+// ## The database's checks
 
 test "the database refuses to move a deadline wrongly, or to reopen a leak" {
   with_server(() => {
