@@ -288,5 +288,17 @@ pub Migrations is db.Schema {
         """,
     ).ignorable(),
     db_rules.drop("deadline_moves_only_on_a_rise").ignorable(),
+    // A repaired leak changes only by a regrade for a day before its repair.
+    db_rules.on_update(
+      "repaired_leak_stays_repaired",
+      "leak",
+      """
+        old.repaired_on is null or (
+          new.repaired_on = old.repaired_on and new.location = old.location
+            and (new.graded_on < old.repaired_on
+              or (new.graded_on = old.graded_on and new.grade = old.grade)))
+        """,
+    ).ignorable(),
+    db_rules.drop("repair_is_final").ignorable(),
   ]
 }

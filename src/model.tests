@@ -116,7 +116,7 @@ fn Model.status_of_work(self, by: Worker, segment: Which, day: Date, success: In
 }
 
 fn Model.status_of_regrade(self, by: Worker, leak: ModelLeak, day: Date) -> Int {
-  was_leaking = day >= leak.found and leak.repaired is none
+  was_leaking = day >= leak.found and (leak.repaired.map(repair => day < repair) else true)
   @status_of_work(by, leak.segment, day, if was_leaking { 200 } else { 409 })
 }
 
@@ -380,13 +380,14 @@ test "the server agrees with a plain model" (actions: Actions) {
 }
 
 // Few histories of every kind of action have many visits to one leak, so these have nothing else.
-type Step = regrade(Level, When) | set_grade(Level, Few)
+type Step = regrade(Level, When) | repair(When) | set_grade(Level, Few)
 type Steps = List<Step> where it.size <= 12
 
 test "the server agrees with a plain model when a leak's visits come in any order" (steps: Steps) {
   set_time_limit(5m)
   check_history(steps.map(step => match step {
     :regrade(grade, when) => Action.regrade(:supervisor, 0, grade, when)
+    :repair(when) => Action.repair(:supervisor, 0, when)
     :set_grade(grade, days) => Action.set_grade(grade, days, :days)
   }))
 }

@@ -39,7 +39,7 @@ pub type Refusal = already_repaired | before_last_visit
 // Regrades count in order of their days, and `previous` is the grade just before this one in that
 // order. A rise from it resets the deadline, unless that would give a worse leak more time.
 pub fn Standing.regraded(self, to: Grade, day: Date, previous: GradeNumber) -> Standing {
-  claim fails == (@repaired_on is not none or day < @found_on)
+  claim fails == (day < @found_on or (@repaired_on is some(repair) and day >= repair))
 
   // The leak takes the grade unless it already has a later one.
   claim if succeeds and day >= @graded_on {
@@ -59,13 +59,20 @@ pub fn Standing.regraded(self, to: Grade, day: Date, previous: GradeNumber) -> S
   // A leak that has got worse never has longer than its new grade allows.
   claim if succeeds and to.number < previous { result.deadline <= to.interval.after(day) }
 
-  // No regrade buys time, or takes a leak off the overdue report.
-  claim if succeeds { result.deadline <= @deadline }
+  // No regrade buys time, reopens a leak, or takes one off the overdue report.
+  claim if succeeds {
+    result.deadline <= @deadline and result.repaired_on == @repaired_on
+  }
+
   claim every today: Date {
     if succeeds and @is_overdue(today) { result.is_overdue(today) }
   }
 
-  if @repaired_on is not none { fail Refusal.already_repaired }
+  // On the repair's own day, nobody can tell which came first.
+  if @repaired_on is some(repair) and not @found_on <= day < repair {
+    fail Refusal.already_repaired
+  }
+
   if day < @found_on { fail Refusal.before_last_visit }
 
   is_rise = to.number < previous

@@ -49,5 +49,7 @@ test "no visit comes before the leak was found, and a repair is the last" {
 
   closed = leak.repaired(on("02-01"))
   expect closed.regraded(urgent, on("02-02"), 3) fails :already_repaired
+  expect closed.regraded(urgent, on(each("02-01", "01-09")), 3) fails :already_repaired
+  expect closed.regraded(urgent, on("01-31"), 3) == Standing { ..closed, deadline: on("01-31") }
   expect closed.repaired(on("02-02")) fails :already_repaired
 }

@@ -2,8 +2,8 @@ import keys
 import tasks
 import server/scenarios
 import ./helpers {
-  TestCrew, admin, is_refused_by, new_crew, new_leak, new_segment, set_grade, set_usual_grades,
-  test_keys, with_server,
+  TestCrew, admin, is_accepted, is_refused_by, new_crew, new_leak, new_segment, reported_ids,
+  set_grade, set_usual_grades, test_keys, with_server,
 }
 
 with scenarios
@@ -143,6 +143,41 @@ test "within a day, regrades count as they're entered, and earlier entries aren'
   })
 }
 
+test "a repaired leak takes a regrade only for an earlier day, and stays repaired" {
+  with_last_years_leaks(() => {
+    _ = send_repair(1, "04-07")
+    for day in ["04-07", "04-08", "02-28"] { expect send_regrade(1, 1, day).status() == 409 }
+    expect send_regrade(1, 1, "04-06").status() == 200
+    expect admin().get("/reports/leaks.csv").body.lines()[1]
+      == "1,Elm St,north,No. 5,2026-03-01,3,2026-04-06,1,2026-04-06,2026-04-07,repaired"
+    expect reported_ids() == [2]
+    expect visits_to(1) == ["grade 3 on 04-07, due 09-01", "grade 1 on 04-06, due 04-06"]
+    expect admin().get("/leaks/1/visits").text_at("items.1.outcome") == "regraded"
+  })
+}
+
+test "a leak that was rechecked on the day of its repair takes an earlier rise" {
+  with_last_years_leaks(() => {
+    _ = send_regrade(1, 3, "04-07")
+    _ = send_repair(1, "04-07")
+    expect describe(send_regrade(1, 1, "04-06")) == "grade 3 on 04-07, due 04-06"
+  })
+}
+
+test "a repair and the day before's rise both count, if they come at the same time" {
+  with_last_years_leaks(() => {
+    (repair, rise) = simulate(
+      only: [],
+      () => tasks.all(() => send_repair(1, "04-07"), () => send_regrade(1, 1, "04-06")),
+    )
+
+    leak = admin().get("/leaks/1")
+    expect repair.status() == 200 and rise.status() == 200
+    expect describe(leak) == "grade 1 on 04-06, due 04-06"
+    expect leak.text_at("repaired_on") == "2026-04-07"
+  })
+}
+
 test "a repair before the latest regrade, or a regrade before the finding, changes nothing" {
   with_last_years_leaks(() => {
     rechecked = send_regrade(1, 3, "09-02")
@@ -187,6 +222,17 @@ test "the database refuses to move a deadline wrongly, or to reopen a leak" {
     )
 
     _ = ann.post("/leaks/1/repair", `{}`)
-    expect is_refused_by("repair_is_final", "update leak set repaired_on = null")
+    changes: [Sql] = [
+      "repaired_on = null",
+      "repaired_on = repaired_on - 1",
+      "location = 'elsewhere'",
+      "graded_on = repaired_on",
+    ]
+
+    for change in changes {
+      expect is_refused_by("repaired_leak_stays_repaired", "update leak set {change}")
+    }
+
+    expect is_accepted("update leak set graded_on = repaired_on - 1")
   })
 }
