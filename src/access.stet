@@ -20,8 +20,11 @@ pub type Role = surveyor | supervisor | admin
 pub Role is Json
 pub Role is Row
 
-// Whose token a request came with. It has no hash if that was ADMIN_TOKEN, which isn't stored.
-pub type Bearer { account_id: Int, token_hash: [u8; 32]? }
+// What a request came with. A token or a session is stored as its hash, and ADMIN_TOKEN isn't
+// stored.
+type Credential = admin_token | token([u8; 32]) | session([u8; 32])
+
+pub type Bearer { account_id: Int, credential: Credential }
 
 pub type Router = http.Router<Bearer>
 
@@ -33,12 +36,19 @@ pub check Admin { caller: Member }
 pub Member is verbs.Caller<Bearer> {
   checks = ["current token"]
 
-  // sign_in ran when the request's headers came, and its token may have ended since. This runs once
-  // the whole request has come, and for a change, in its own transaction.
+  // sign_in ran when the request's headers came, and its token or session may have ended since.
+  // This runs once the whole request has come, and for a change, in its own transaction.
   fn admit(take by: SignedIn<Bearer>, _: (), edit tx: Tx) -> Member {
-    if by.id.token_hash is some(hash) {
-      _ = tx.one<Int>("select id from {Accounts.rows()} where token_hash = {hash}")
-        else fail error.new(401, code: "token_ended")
+    match by.id.credential {
+      :admin_token => {}
+      :token(hash) => {
+        _ = tx.one<Int>("select id from {Accounts.rows()} where token_hash = {hash}")
+          else fail error.new(401, code: "token_ended")
+      }
+      :session(hash) => {
+        _ = tx.one<Int>("select id from {owner_of_session(hash)}")
+          else fail error.new(401, code: "session_ended")
+      }
     }
 
     Member { account_id: by.id.account_id, role: by.role }
@@ -67,8 +77,6 @@ pub const first_admin_id = 1
 
 data TokenOwner is Row { id: Int, role: Role }
 
-pub const token_cookie: Str = "token"
-
 // The first admin's token is a setting. Every other is stored, as its hash.
 pub fn sign_in(request: http.SignInRequest, admin_token: keys.Key) -> auth.SignIn<Bearer> {
   proof = auth.verify_key("ADMIN_TOKEN", request.bearer(), admin_token) catch e {
@@ -76,12 +84,12 @@ pub fn sign_in(request: http.SignInRequest, admin_token: keys.Key) -> auth.SignI
   }
 
   if proof is not none {
-    first_admin = Bearer { account_id: first_admin_id, token_hash: none }
+    first_admin = Bearer { account_id: first_admin_id, credential: :admin_token }
     return auth.by_proof_lookup_with_id(proof, _ => :found(first_admin, Int(Role.admin)), id_of)
   }
 
-  if request.bearer() is none and request.cookie(token_cookie) is some(token) {
-    return auth.restrict_to_routes_of_kind("browser", by_stored_token(token))
+  if request.bearer() is none {
+    return auth.restrict_to_routes_of_kind("browser", by_session(request.cookie(session_cookie)))
   }
 
   by_stored_token(request.bearer())
@@ -89,19 +97,51 @@ pub fn sign_in(request: http.SignInRequest, admin_token: keys.Key) -> auth.SignI
 
 fn by_stored_token(token: credentials.Unverified?) -> auth.SignIn<Bearer> {
   auth.by_hash_with_id(token, hash => {
-    owner = owner_of(hash) else return :unknown
-    :found(Bearer { account_id: owner.id, token_hash: hash }, Int(owner.role))
+    owner = Accounts.whole().find_by_token<TokenOwner>("token_hash", hash) else return :unknown
+    :found(Bearer { account_id: owner.id, credential: :token(hash) }, Int(owner.role))
+  }, id_of)
+}
+
+fn by_session(cookie: credentials.Unverified?) -> auth.SignIn<Bearer> {
+  auth.by_hash_with_id(cookie, hash => {
+    owner = db.one<TokenOwner>("select id, role from {owner_of_session(hash)}") else return :unknown
+    :found(Bearer { account_id: owner.id, credential: :session(hash) }, Int(owner.role))
   }, id_of)
 }
 
 fn id_of(bearer: Bearer) -> Text { "{bearer.account_id}" }
 
-fn owner_of(token_hash: [u8; 32]) -> TokenOwner? {
-  Accounts.whole().find_by_token<TokenOwner>("token_hash", token_hash)
+// ## Browsers' sessions
+
+type Sessions {}
+Sessions is tables.Shared { name = "browser_session" }
+
+// Earlier builds kept the token itself under this name, so a new session overwrites that.
+pub const session_cookie: Str = "token"
+pub const session_life = 12h
+
+// This has no row once the session has ended. A session finds its account by the token that began
+// it, so it ends with that token. It goes by the database's clock, which all servers share.
+fn owner_of_session(hash: [u8; 32]) -> Rows<Accounts> {
+  Accounts.rows().read_only().where("""
+    token_hash = (
+      select live.token_hash from {Sessions.rows()} live
+      where live.hash = {hash} and live.ends_at > now())
+    """)
 }
 
-pub fn is_supervisors_token(hash: [u8; 32]) -> Bool {
-  owner_of(hash) is some(owner) and Int(owner.role) >= Int(Role.supervisor)
+// Returns false, and saves nothing, unless the token's account may see the reports.
+pub fn begin_session(edit tx: Tx, token_hash: [u8; 32], hash: [u8; 32]) -> Bool {
+  role = tx.one<Role>("select role from {Accounts.rows()} where token_hash = {token_hash}")
+    else return false
+  if Int(role) < Int(Role.supervisor) { return false }
+
+  tx.execute("delete from {Sessions.rows()} where ends_at <= now()")
+  tx.execute("""
+    insert into {Sessions.rows()} (hash, token_hash, ends_at)
+    values ({hash}, {token_hash}, now() + {session_life})
+    """)
+  true
 }
 
 // ## Accounts

@@ -1,7 +1,9 @@
-// A browser can't send a bearer token, so this keeps a supervisor's in a cookie. Only the reports
-// accept that cookie, and it stops working when the token does.
+// A browser can't send a bearer token, so a supervisor exchanges theirs for a session. Its cookie
+// is a random value of its own, which opens only the reports.
 import markup
 import sha256
+import server/auth
+import server/db { Tx }
 import server/http { Anyone }
 import server/page
 import server/rate
@@ -10,7 +12,10 @@ import ./access
 
 pub fn add_routes(edit router: access.Router) {
   router.read("GET /sign-in", (_: Anyone) => sign_in_page(200, ""))
-  router.with(http.Options { sensitive: true }, group => group.write("POST /sign-in", sign_in))
+  router.with(http.Options { sensitive: true }, group => {
+    // A cookie is never stored, so a retry can't be sent the same one. It gets a new one.
+    group.change("POST /sign-in", sign_in, key: :ignored)
+  })
 }
 
 pub const head: Html = embed "head.html"
@@ -30,13 +35,12 @@ Attempts is http.Limit { rate = rate.Rate { name: "sign_ins", n: 60, per: 1m } }
 
 data Credential is http.Form { token: Text }
 
-const cookie_life = 12h
-
-fn sign_in(_: Anyone<Attempts>, sent: Credential) -> http.Response {
-  token = sent.token.trim()
-  if not access.is_supervisors_token(sha256.sha256(token)) {
+fn sign_in(_: Anyone<Attempts>, edit tx: Tx, sent: Credential) -> http.Response {
+  session = auth.new_token()
+  if not access.begin_session(edit tx, sha256.sha256(sent.token.trim()), session.hash) {
     return sign_in_page(403, "That isn't a supervisor's token.")
   }
 
-  http.redirect("/reports/overdue").cookie(access.token_cookie, token, cookie_life.seconds())
+  http.redirect("/reports/overdue")
+    .token_cookie(access.session_cookie, session, access.session_life.seconds())
 }

@@ -1,11 +1,37 @@
 import keys
-import server/scenarios { anonymous, checkpoint }
-import ./helpers { admin, admin_token, new_crew, test_keys, with_server }
+import tasks
+import server/scenarios {
+  TestClient, anonymous, checkpoint, fill_in_path, kill, move_clock, served_routes, start, wait,
+}
+import server/test_db
+import ./helpers {
+  add_person, admin, admin_token, new_crew, new_leak, new_segment, set_usual_grades, test_keys,
+  with_server, with_token,
+}
 
 with scenarios
 with Keys, keys.KeyChecks = test_keys()
 
 fn new_token(id: Int) -> Text { admin().post("/accounts/{id}/token", "").text_at("token") }
+
+fn cookie_in(reply: scenarios.Reply) -> Text {
+  copy reply.header("set-cookie").cut(';').0.trim_prefix("token=")
+}
+
+fn new_cookie(token: Str) -> Text {
+  cookie_in(anonymous().post("/sign-in", "token={token}", :form))
+}
+
+// It goes on sending the cookie whatever it's told, as someone who has copied one would.
+fn with_cookie(value: Str) -> TestClient { anonymous().with_header("cookie", "token={value}") }
+
+const reports: List<Text> = ["/reports/overdue", "/reports/leaks.csv"]
+
+fn opens_reports(client: TestClient) -> Bool {
+  reports.all(path => client.get(path).status() == 200)
+}
+
+fn is_shut_out(client: TestClient) -> Bool { reports.all(path => client.get(path).status() == 401) }
 
 test "a supervisor's browser reaches the reports and nothing else, until the token ends" {
   with_server(() => {
@@ -32,16 +58,112 @@ test "a browser is signed in for 12 hours" {
   })
 }
 
-test "ADMIN_TOKEN doesn't work in a browser, and a surveyor's cookie reaches nothing" {
+test "no token works as a cookie, and ADMIN_TOKEN can't sign in" {
   with_server(() => {
-    surveyors = new_token(new_crew("north").surveyor.id)
-    browser = anonymous().with_header("cookie", "token={surveyors}")
-    expect browser.get("/reports/overdue").status() == 403
-    expect browser.get("/leaks").status() == 401
+    north = new_crew("north")
+    for token in [new_token(north.surveyor.id), new_token(north.supervisor.id), admin_token] {
+      _ = anonymous().post("/sign-in", "token={token}", :form)
+      expect is_shut_out(with_cookie(token)) and with_cookie(token).get("/leaks").status() == 401
+    }
 
     expect anonymous().post("/sign-in", "token={admin_token}", :form).status() == 403
-    expect anonymous().with_header("cookie", "token={admin_token}").get("/reports/overdue").status()
-      == 401
+  })
+}
+
+test "a cookie is new each time, isn't stored or logged, and is no token" {
+  with_server(() => {
+    set_usual_grades()
+    north = new_crew("north")
+    _ = new_leak(north, new_segment(north, "Elm St"), 1, "2027-03-01")
+    (token, since) = (new_token(north.supervisor.id), checkpoint())
+    cookies = [new_cookie(token), new_cookie(token)]
+    expect cookies[0] != cookies[1]
+    for cookie in cookies {
+      expect not cookie.contains(token) and opens_reports(with_cookie(cookie))
+      thief = with_token("thief", cookie)
+      expect is_shut_out(thief) and thief.post("/leaks/1/repair", `{}`).status() == 401
+      expect anonymous().post("/sign-in", "token={cookie}", :form).status() == 403
+      expect since.places_reached(cookie).is_empty()
+    }
+  })
+}
+
+// This finds each route by itself, including any that's added later.
+test "a cookie opens no route but the reports" {
+  with_server(() => {
+    browser = with_cookie(new_cookie(new_token(add_person("al", "admin").id)))
+    opened = served_routes().filter(((method, pattern)) => {
+      path = fill_in_path(pattern, ["1"])[0]
+      anonymous().call(method, path, `{}`).status() != browser.call(method, path, `{}`).status()
+    })
+
+    expect opened.map(route => route.1) == reports
+  })
+}
+
+test "a session outlasts a restart, and ends 12 hours after signing in, however it's used" {
+  with_server(() => {
+    token = new_token(new_crew("north").supervisor.id)
+    first = with_cookie(new_cookie(token))
+    kill()
+    start([])
+    move_clock(11h + 59m)
+    second = with_cookie(new_cookie(token))
+    expect opens_reports(first)
+
+    move_clock(1m)
+    expect is_shut_out(first) and opens_reports(second)
+
+    // The next sign-in clears away the one that has ended.
+    _ = new_cookie(token)
+    expect test_db.rows("select 1 from browser_session").size == 2
+  })
+}
+
+test "a supervisor's sessions end with their token, and nobody else's do" {
+  with_server(() => {
+    sue = add_person("sue", "supervisor").id
+    token = new_token(sue)
+    browsers = [with_cookie(new_cookie(token)), with_cookie(new_cookie(token))]
+    other = with_cookie(new_cookie(new_token(add_person("al", "supervisor").id)))
+    _ = admin().call(each("DELETE", "POST"), "/accounts/{sue}/token", "")
+    expect browsers.all(browser => is_shut_out(browser)) and opens_reports(other)
+
+    expect opens_reports(with_cookie(new_cookie(new_token(sue))))
+    expect browsers.all(browser => is_shut_out(browser))
+  })
+}
+
+test "a sign-in just as its token is replaced leaves no session" {
+  with_server(() => {
+    sue = add_person("sue", "supervisor").id
+    token = new_token(sue)
+    (reply, _) = simulate(
+      only: [],
+      () => tasks.all(
+        () => anonymous().post("/sign-in", "token={token}", :form),
+        () => new_token(sue),
+      ),
+    )
+
+    expect reply.status() == 403 or is_shut_out(with_cookie(cookie_in(reply)))
+  })
+}
+
+test "a report isn't sent if the session ends while the request arrives" {
+  with_server(() => {
+    sue = add_person("sue", "supervisor").id
+    browser = with_cookie(new_cookie(new_token(sue)))
+    path = reports[each(0, 1)]
+    (reply, _) = tasks.all(
+      () => browser.with_slow_body(1s).call("GET", path, `{}`),
+      () => {
+        wait(200ms)
+        new_token(sue)
+      },
+    )
+
+    expect reply.status() == 401
   })
 }
 

@@ -300,5 +300,16 @@ pub Migrations is db.Schema {
         """,
     ).ignorable(),
     db_rules.drop("repair_is_final").ignorable(),
+    // This isn't ignorable, since an older build would put tokens in cookies again.
+    db.step(
+      "create_browser_session",
+      """
+        create table browser_session (
+          hash bytea primary key,
+          token_hash bytea not null,
+          ends_at timestamptz not null);
+        create index browser_session_by_end on browser_session (ends_at)
+        """,
+    ),
   ]
 }
