@@ -88,11 +88,16 @@ pub fn sign_in(request: http.SignInRequest, admin_token: keys.Key) -> auth.SignI
     return auth.by_proof_lookup_with_id(proof, _ => :found(first_admin, Int(Role.admin)), id_of)
   }
 
-  if request.bearer() is none {
-    return auth.restrict_to_routes_of_kind("browser", by_session(request.cookie(session_cookie)))
-  }
+  if request.bearer() is not none { return by_stored_token(request.bearer()) }
 
-  by_stored_token(request.bearer())
+  browser = by_session(request.cookie(session_cookie))
+  if browser is :unknown { return auth.bad_with_reason("no_session") }
+  auth.restrict_to_routes_of_kind("browser", browser)
+}
+
+// Whether a request was refused because it had no bearer token and no live session.
+pub fn lacks_session(refusal: error.Error) -> Bool {
+  refusal.cause == :sign_in_refused("no_session") or refusal.client_code() == "session_ended"
 }
 
 fn by_stored_token(token: credentials.Unverified?) -> auth.SignIn<Bearer> {

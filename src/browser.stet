@@ -8,7 +8,7 @@ import server/http { Anyone }
 import server/page
 import server/rate
 import server/verbs { Verbs }
-import ./access
+import ./access { Bearer }
 
 pub fn add_routes(edit router: access.Router) {
   router.read("GET /sign-in", (_: Anyone) => sign_in_page(200, ""))
@@ -44,3 +44,40 @@ fn sign_in(_: Anyone<Attempts>, edit tx: Tx, sent: Credential) -> http.Response 
   http.redirect("/reports/overdue")
     .token_cookie(access.session_cookie, session, access.session_life.seconds())
 }
+
+// The library's usual order, but it sends a browser that has no session from a report to the form.
+// An `errors` function could only do that for some methods.
+pub data SendsToForm {}
+
+pub SendsToForm is http.Order<Bearer> {
+  fn answer(
+    self,
+    edit arrived: http.Arrived<Bearer>,
+    steps: http.OrderSteps<Bearer>,
+  ) -> http.Response {
+    arrived.require_path()
+    route = arrived.require_route()
+    arrived.run(steps, route) catch refusal {
+      if not (access.lacks_session(refusal)
+          and wants_form(arrived.request(), arrived.pattern(route))) {
+        fail refusal
+      }
+
+      http.redirect("/sign-in")
+    }
+  }
+}
+
+fn wants_form(request: http.Request, route: Str) -> Bool {
+  route.starts_with("/reports/")
+    and request.header_bytes("accept") is some(accept)
+    and names_html(accept)
+}
+
+// Request.accepts won't do, since it takes curl's */* for HTML.
+fn names_html(accept: [u8]) -> Bool {
+  accept.split(',').any(range => range.cut(';').0.trim().equals_no_case_ascii("text/html"))
+}
+
+expect names_html(each("text/html", "image/png, Text/HTML ;q=0.9,*/*"))
+expect not names_html(each("", "*/*", "text/*", "text/htmlx", "text/plain;like=text/html"))

@@ -38,15 +38,14 @@ test "a supervisor's browser reaches the reports and nothing else, until the tok
     id = new_crew("north").supervisor.id
     (token, since) = (new_token(id), checkpoint())
     var browser = anonymous().with_cookies()
-    expect browser.get("/reports/overdue").status() == 401
-    expect browser.get("/sign-in").contains(`name="token"`)
+    expect browser.get("/reports/overdue").contains(`name="token"`) and browser.path == "/sign-in"
     expect browser.post("/sign-in", "token={token}").contains("End of the report")
     expect browser.get("/reports/leaks.csv").status() == 200
     expect browser.get("/leaks").status() == 401
     expect since.places_reached(token).is_empty()
 
     _ = admin().delete("/accounts/{id}/token")
-    expect browser.get("/reports/overdue").status() == 401
+    expect browser.get("/reports/overdue").contains(`name="token"`) and browser.path == "/sign-in"
   })
 }
 
@@ -155,15 +154,48 @@ test "a report isn't sent if the session ends while the request arrives" {
     sue = add_person("sue", "supervisor").id
     browser = with_cookie(new_cookie(new_token(sue)))
     path = reports[each(0, 1)]
+    accept = each("*/*", "text/html")
     (reply, _) = tasks.all(
-      () => browser.with_slow_body(1s).call("GET", path, `{}`),
+      () => browser.with_header("accept", accept).with_slow_body(1s).call("GET", path, `{}`),
       () => {
         wait(200ms)
         new_token(sue)
       },
     )
 
-    expect reply.status() == 401
+    expect if accept == "text/html" { is_sent_to_form(reply) } else { reply.status() == 401 }
+  })
+}
+
+fn is_sent_to_form(reply: scenarios.Reply) -> Bool {
+  reply.status() == 303 and reply.header("location") == "/sign-in"
+}
+
+test "without a session, a request for a report is sent to the form if it names HTML" {
+  with_server(() => {
+    sue = add_person("sue", "supervisor").id
+    ended = new_cookie(new_token(sue))
+    token = new_token(sue)
+    for client in [anonymous(), with_cookie(ended), with_cookie(token), with_cookie("")] {
+      browser = client.with_header("accept", "text/html")
+      for path in reports + ["/reports/leaks.csv?text=exact"] {
+        expect is_sent_to_form(browser.get(path))
+        expect is_sent_to_form(browser.call("HEAD", path, ""))
+      }
+
+      expect browser.get("/leaks").status() == 401
+      expect is_shut_out(client) and is_shut_out(client.with_header("accept", "*/*"))
+    }
+  })
+}
+
+test "a wrong bearer token gets 401 whatever it accepts, even beside a live session" {
+  with_server(() => {
+    cookie = new_cookie(new_token(add_person("sue", "supervisor").id))
+    for client in [anonymous(), with_cookie(cookie), with_cookie("ended")] {
+      wrong = client.with_header("authorization", "Bearer {each("wrong", cookie)}")
+      for accept in ["text/html", "*/*"] { expect is_shut_out(wrong.with_header("accept", accept)) }
+    }
   })
 }
 
