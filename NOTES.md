@@ -41,4 +41,4 @@ None.
 - An account's role never changes. When its token or a browser's session ends, a download that's under way stops within about 30 seconds.
 - Signing in gives a browser a session of its own, whose cookie reveals no token and never works as one. A token doesn't work as a cookie, and ADMIN_TOKEN can't sign in.
 - A session ends 12 hours after signing in, when the token that began it is revoked or replaced, or on signing out, which ends that one alone. Nothing else ends it, neither a restart nor another sign-in on the same browser, and it works on every copy of the server.
-- A request for a report that has no bearer token and no live session gets a 303 to `/sign-in` if its `Accept` header names `text/html`, and otherwise 401.
+- A request for a report that has no bearer token and no live session gets a 303 to `/sign-in` if its `Accept` header names `text/html`, and otherwise 401. Signing out leads there even if the session has already ended, but with a bearer token it gets 401.

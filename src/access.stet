@@ -28,7 +28,7 @@ pub type Bearer { account_id: Int, credential: Credential }
 
 pub type Router = http.Router<Bearer>
 
-// A handler takes one of these three. A Member has any role, and a Supervisor may be an admin.
+// Most handlers take one of these three. A Member has any role, and a Supervisor may be an admin.
 pub check Member { pub readonly account_id: Int, role: Int }
 pub check Supervisor { pub readonly caller: Member }
 pub check Admin { caller: Member }
@@ -147,6 +147,22 @@ pub fn begin_session(edit tx: Tx, token_hash: [u8; 32], hash: [u8; 32]) -> Bool 
     values ({hash}, {token_hash}, now() + {session_life})
     """)
   true
+}
+
+// The caller of the route that signs out. It reaches its own session, and no other row.
+pub check Browser { session: [u8; 32] }
+
+pub Browser is verbs.Caller<Bearer> {
+  checks = ["session"]
+
+  fn admit(take by: SignedIn<Bearer>, _: (), edit _tx: Tx) -> Browser {
+    :session(session) = by.id.credential else fail error.new(401, code: "not_a_browser")
+    Browser { session }
+  }
+}
+
+pub fn end_session(browser: Browser, edit tx: Tx) {
+  tx.execute("delete from {Sessions.rows()} where hash = {browser.session}")
 }
 
 // ## Accounts

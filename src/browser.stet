@@ -8,13 +8,17 @@ import server/http { Anyone }
 import server/page
 import server/rate
 import server/verbs { Verbs }
-import ./access { Bearer }
+import ./access { Bearer, Browser }
 
 pub fn add_routes(edit router: access.Router) {
   router.read("GET /sign-in", (_: Anyone) => sign_in_page(200, ""))
   router.with(http.Options { sensitive: true }, group => {
     // A cookie is never stored, so a retry can't be sent the same one. It gets a new one.
     group.change("POST /sign-in", sign_in, key: :ignored)
+  })
+
+  router.with(http.Options { caller_kinds: ["browser"] }, group => {
+    group.change("POST /sign-out", sign_out, key: :ignored)
   })
 }
 
@@ -45,8 +49,13 @@ fn sign_in(_: Anyone<Attempts>, edit tx: Tx, sent: Credential) -> http.Response 
     .token_cookie(access.session_cookie, session, access.session_life.seconds())
 }
 
-// The library's usual order, but it sends a browser that has no session from a report to the form.
-// An `errors` function could only do that for some methods.
+fn sign_out(browser: Browser, edit tx: Tx) -> http.Response {
+  access.end_session(browser, edit tx)
+  http.redirect("/sign-in").cookie(access.session_cookie, "", 0)
+}
+
+// The library's usual order, but it sends a browser that has no session to the form. An `errors`
+// function could only do that for some requests.
 pub data SendsToForm {}
 
 pub SendsToForm is http.Order<Bearer> {
@@ -58,17 +67,17 @@ pub SendsToForm is http.Order<Bearer> {
     arrived.require_path()
     route = arrived.require_route()
     arrived.run(steps, route) catch refusal {
-      if not (access.lacks_session(refusal)
-          and wants_form(arrived.request(), arrived.pattern(route))) {
-        fail refusal
-      }
-
+      if not access.lacks_session(refusal) { fail refusal }
+      if not wants_form(arrived.request(), arrived.pattern(route)) { fail refusal }
       http.redirect("/sign-in")
     }
   }
 }
 
 fn wants_form(request: http.Request, route: Str) -> Bool {
+  // The button may be pressed on a page whose session has already ended.
+  if route == "/sign-out" { return true }
+
   route.starts_with("/reports/")
     and request.header_bytes("accept") is some(accept)
     and names_html(accept)

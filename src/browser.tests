@@ -90,8 +90,9 @@ test "a cookie is new each time, isn't stored or logged, and is no token" {
 // This finds each route by itself, including any that's added later.
 test "a cookie opens no route but the reports" {
   with_server(() => {
-    browser = with_cookie(new_cookie(new_token(add_person("al", "admin").id)))
+    token = new_token(add_person("al", "admin").id)
     opened = served_routes().filter(((method, pattern)) => {
+      browser = with_cookie(new_cookie(token))
       path = fill_in_path(pattern, ["1"])[0]
       anonymous().call(method, path, `{}`).status() != browser.call(method, path, `{}`).status()
     })
@@ -169,6 +170,39 @@ test "a report isn't sent if the session ends while the request arrives" {
 
 fn is_sent_to_form(reply: scenarios.Reply) -> Bool {
   reply.status() == 303 and reply.header("location") == "/sign-in"
+}
+
+test "signing out ends that browser's session alone, even for a copy of its cookie" {
+  with_server(() => {
+    token = new_token(add_person("sue", "supervisor").id)
+    var browser = anonymous().with_cookies()
+    page = browser.post("/sign-in", "token={token}").body
+    expect page.contains(`method="post" action="/sign-out"><button>Sign out</button></form>`)
+    copied = with_cookie(browser.cookie("token") else panic("it has signed in"))
+    second = with_cookie(new_cookie(token))
+
+    // Neither another site nor a bearer token can sign it out.
+    expect browser.post_cross_site("/sign-out", "").status() == 403
+    expect with_token("sue", token).post("/sign-out", "").status() == 401
+    expect opens_reports(copied)
+
+    expect browser.post("/sign-out", "").contains(`name="token"`) and browser.path == "/sign-in"
+    expect browser.jar.is_empty() and is_shut_out(copied) and opens_reports(second)
+
+    kill()
+    start([])
+    expect is_shut_out(copied) and opens_reports(second) and opens_reports(with_token("sue", token))
+  })
+}
+
+test "signing out leads to the form, even twice at once or with no session" {
+  with_server(() => {
+    browser = with_cookie(new_cookie(new_token(add_person("sue", "supervisor").id)))
+    replies = simulate(only: [], () => tasks.map_index(2, _ => browser.post("/sign-out", "")))
+    expect replies.all(reply => is_sent_to_form(reply)) and is_shut_out(browser)
+    expect is_sent_to_form(browser.post("/sign-out", ""))
+    expect is_sent_to_form(anonymous().post("/sign-out", ""))
+  })
 }
 
 test "without a session, a request for a report is sent to the form if it names HTML" {

@@ -9,4 +9,5 @@
   th { position: sticky; top: 0; background: #e8ebee; }
   td { border-bottom: 1px solid #ddd; vertical-align: top; }
   .narrow { width: 6rem; }
+  .sign-out { float: right; }
 </style>

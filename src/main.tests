@@ -56,6 +56,7 @@ test "each route keeps crews apart" {
     :shared("GET /crews"),
     :shared("GET /sign-in"),
     :shared_input("POST /sign-in", "token"),  // A token signs in whoever has it.
+    :untested("POST /sign-out"),  // No surveyor has a session, so browser.tests has this.
   ])
 }
 

@@ -27,6 +27,7 @@ fn send_report(by: Supervisor, edit out: http.Stream) {
   page.send_with(edit out, 200, [("cache-control", "no-store")], to => {
     to.add_now("""
       {head}<title>Overdue leaks on {today}</title>
+      <form class="sign-out" method="post" action="/sign-out"><button>Sign out</button></form>
       <h1>Overdue leaks on {today}</h1>
       <p>{total}, with the worst grade first and then the longest overdue.
       <a href="/reports/leaks.csv">Download every leak as CSV</a></p>
