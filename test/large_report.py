@@ -1,6 +1,10 @@
 #!/usr/bin/env python3
-"""Records 60,000 overdue leaks through two copies of the built server, and reads both reports."""
+"""Records 60,000 overdue leaks through two copies of the built server, and reads the reports.
+
+A browser that signs in on one copy also reads them on the other, and signs out there.
+"""
 import csv
+import http.client
 import io
 import json
 import os
@@ -78,6 +82,27 @@ def check():
     assert [int(row["leak"]) for row in rows] == sorted(worst_first)
     assert [int(row["leak"]) for row in rows if row["status"] != "overdue"] == [worst_first[0]]
 
+    with send("GET", "/reports/leaks.csv?text=exact") as reply:
+        assert list(csv.DictReader(io.StringIO(reply.read().decode("utf-8")))) == rows
+
+
+def browse(method, path, copy, cookie="", form=None):
+    connection = http.client.HTTPConnection("127.0.0.1", PORTS[copy], timeout=60)
+    headers = {"accept": "text/html", "cookie": cookie, "content-type": "application/x-www-form-urlencoded"}
+    connection.request(method, path, form, headers)
+    reply = connection.getresponse()
+    reply.read()
+    connection.close()
+    return reply
+
+
+def check_session():
+    token = call("POST", "/accounts/2/token")["token"]
+    cookie = browse("POST", "/sign-in", 0, form=f"token={token}").headers["set-cookie"].split(";")[0]
+    assert browse("GET", "/reports/overdue", 1, cookie).status == 200
+    assert browse("POST", "/sign-out", 1, cookie).headers["location"] == "/sign-in"
+    assert browse("GET", "/reports/overdue", 0, cookie).headers["location"] == "/sign-in"
+
 
 settings = {"ADMIN_TOKEN": TOKEN, "TIME_ZONE": "UTC", "SMTP": "log", "MAIL_FROM": "leaks@gas.example"}
 servers = [
@@ -88,6 +113,7 @@ try:
     wait_until_up(0)
     wait_until_up(1)
     check()
+    check_session()
 finally:
     for server in servers:
         server.terminate()
