@@ -311,5 +311,14 @@ pub Migrations is db.Schema {
         create index browser_session_by_end on browser_session (ends_at)
         """,
     ),
+    db.step(
+      "add_grade_recheck",
+      """
+        alter table grade
+          add column recheck_count integer check (recheck_count >= 1),
+          add column recheck_unit text check (recheck_unit in ('days', 'months')),
+          add constraint recheck_is_whole check ((recheck_count is null) = (recheck_unit is null))
+        """,
+    ).ignorable(),
   ]
 }

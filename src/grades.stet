@@ -1,11 +1,11 @@
-// The utility's grades of severity, and the time that each allows.
+// The utility's grades of severity, the time that each allows, and how often it's rechecked.
 import json { Json }
 import sql { Row }
 import server/db { Tx }
 import server/verbs { Verbs }
 import ./access { Admin, Member }
 import ./fields
-import ./intervals { Interval }
+import ./intervals { Count, Interval, Period, Unit }
 
 pub fn add_routes(edit router: access.Router) {
   router.query("GET /grades", list_grades)
@@ -15,10 +15,22 @@ pub fn add_routes(edit router: access.Router) {
 // As is usual in the trade, grade 1 is the most severe.
 pub type GradeNumber = Int where 1 <= it <= 99
 
-pub data Grade is Json, Row { number: GradeNumber, interval: Interval }
+pub data Grade is Json { number: GradeNumber, interval: Interval, recheck: Period? = none }
+
+data Stored is Row {
+  number: GradeNumber,
+  interval: Interval,
+  recheck_count: Count?,
+  recheck_unit: Unit?,
+}
+
+fn Stored.recheck(self) -> Period? {
+  Interval { count: try @recheck_count, unit: try @recheck_unit }
+}
 
 pub fn all(edit tx: Tx) -> List<Grade> {
-  tx.all<Grade>("select * from {access.grades()} order by number")
+  tx.all<Stored>("select * from {access.grades()} order by number")
+    .map(row => Grade { number: row.number, interval: row.interval, recheck: row.recheck() })
 }
 
 // Fails with 400 unless the number in a request is one of the utility's grades.
@@ -32,16 +44,18 @@ pub fn pick(scale: [Grade], number: GradeNumber) -> Grade {
 
 fn list_grades(_: Member, edit tx: Tx) -> List<Grade> { all(edit tx) }
 
-data Allowed is Json { interval: Interval }
+data Allowed is Json { interval: Interval, recheck: Period? }
 
 // Leaks that are already open keep their deadlines.
 fn put_grade(admin: Admin, edit tx: Tx, number: GradeNumber, allowed: Allowed) -> Grade {
-  interval = allowed.interval
+  Allowed { interval, recheck } = allowed
   tx.execute("""
-    insert into {access.grades_to_set(admin)} (number, interval_count, interval_unit)
-    values ({number}, {interval.count}, {interval.unit})
+    insert into {access.grades_to_set(admin)}
+      (number, interval_count, interval_unit, recheck_count, recheck_unit)
+    values ({number}, {interval.count}, {interval.unit}, {recheck?.count}, {recheck?.unit})
     on conflict (number) do update
-    set interval_count = excluded.interval_count, interval_unit = excluded.interval_unit
+    set interval_count = excluded.interval_count, interval_unit = excluded.interval_unit,
+      recheck_count = excluded.recheck_count, recheck_unit = excluded.recheck_unit
     """)
-  Grade { number, interval }
+  Grade { number, interval, recheck }
 }

@@ -1,6 +1,6 @@
 import keys
 import server/scenarios
-import ./helpers { add_person, admin, set_grade, test_keys, with_server }
+import ./helpers { add_person, admin, is_accepted, set_grade, test_keys, with_server }
 
 with scenarios
 with Keys, keys.KeyChecks = test_keys()
@@ -18,5 +18,24 @@ test "an admin sets each grade's interval, and anyone who's signed in can read t
     expect ann.put("/grades/1", `{"interval":{"count":9,"unit":"days"}}`).status() == 403
     expect admin().put("/grades/1", `{"interval":{"count":-1,"unit":"days"}}`).status() == 400
     expect admin().put("/grades/0", `{"interval":{"count":9,"unit":"days"}}`).status() == 404
+  })
+}
+
+test "a grade may have a recheck of at least a day, and setting it without one removes it" {
+  with_server(() => {
+    yearly = `"interval":{"count":12,"unit":"months"}`
+    daily = `"recheck":{"count":1,"unit":"days"}`
+    expect admin().put("/grades/2", "\{{yearly},{daily}}").body
+      == "\{\"number\":2,{yearly},{daily}}"
+
+    wrong = each(`{"count":0,"unit":"days"}`, `{"count":0,"unit":"months"}`, `{"count":6}`)
+    expect admin().put("/grades/2", "\{{yearly},\"recheck\":{wrong}}").status() == 400
+    expect is_accepted("update grade set recheck_count = 1")
+    expect not is_accepted("update grade set recheck_count = 0")
+    expect not is_accepted("update grade set recheck_unit = null")
+    expect admin().get("/grades").body == "[\{\"number\":2,{yearly},{daily}}]"
+
+    set_grade(2, 12, :months)
+    expect admin().get("/grades").body == "[\{\"number\":2,{yearly}}]"
   })
 }

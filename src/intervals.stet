@@ -16,6 +16,9 @@ pub Interval is Row {
 
 pub Unit is Row
 
+// How often something is done again, such as a survey or a recheck.
+pub type Period = Interval where it.count >= 1, "must be at least a day"
+
 // The day on which the interval ends. A month that's too short for `start`'s day ends it on its
 // last day, so that it never runs over.
 pub fn Interval.after(self, start: Date) -> Date {

@@ -2,13 +2,11 @@
 import json { Json }
 import sql { Row }
 import time { Date }
-import ./intervals { Interval }
-
-pub type SurveyInterval = Interval where it.count >= 1, "must be at least a day"
+import ./intervals { Period }
 
 // Both dates are none until the first survey.
 pub type Schedule {
-  pub readonly interval: SurveyInterval,
+  pub readonly interval: Period,
   pub readonly last_surveyed_on: Date? = none,
   pub readonly next_survey_on: Date? = none,
 }
@@ -18,7 +16,7 @@ pub type Schedule {
 pub Schedule is Json
 pub Schedule is Row
 
-fn Schedule.new(interval: SurveyInterval, last_surveyed_on: Date?) -> Schedule {
+fn Schedule.new(interval: Period, last_surveyed_on: Date?) -> Schedule {
   Schedule {
     interval,
     last_surveyed_on,
@@ -37,7 +35,7 @@ pub fn Schedule.surveyed(self, day: Date) -> Schedule {
   Schedule(@interval, max(day, @last_surveyed_on else day))
 }
 
-pub fn Schedule.with_interval(self, interval: SurveyInterval) -> Schedule {
+pub fn Schedule.with_interval(self, interval: Period) -> Schedule {
   claim result.interval == interval and result.last_surveyed_on == @last_surveyed_on
   claim if @last_surveyed_on is some(last) { result.next_survey_on == some(interval.after(last)) }
 

@@ -12,7 +12,8 @@ import ./access { Member, Segments, Supervisor }
 import ./calendar { Day }
 import ./crews
 import ./fields { Name, Paging }
-import ./schedule { Schedule, SurveyInterval }
+import ./intervals { Period }
+import ./schedule { Schedule }
 
 pub fn add_routes(edit router: access.Router) {
   router.read("GET /segments", list_segments)
@@ -23,7 +24,7 @@ pub fn add_routes(edit router: access.Router) {
 }
 
 pub data Segment is Json, Row { id: Id<Segments>, name: Name, crew_id: Int, schedule: Schedule }
-data Details is Json { name: Name, crew_id: Int, interval: SurveyInterval }
+data Details is Json { name: Name, crew_id: Int, interval: Period }
 data Filter is http.Query { crew_id: Int?, due_by: Day? }
 
 fn list_segments(caller: Member, filter: Filter, paging: Paging) -> Page<Segment> {
