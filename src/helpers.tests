@@ -5,7 +5,9 @@ import json
 import keys { FakeKeys }
 import sql
 import server/db { Schema }
-import server/scenarios { TestClient, as_user, becomes_true, last_as_reply, mail_relay_address }
+import server/scenarios {
+  TestClient, as_user, becomes_true, last_as_reply, mail_relay_address, move_clock,
+}
 import server/test_db
 import ./database
 import ./intervals { Count, Interval, Unit }
@@ -68,10 +70,13 @@ pub fn add_person(name: Str, role: Str, crew_id: Int? = none) -> Person {
   Person { id, client: with_token(name, admin().post("/accounts/{id}/token", "").text_at("token")) }
 }
 
-pub fn set_grade(number: Int, count: Count, unit: Unit) {
-  body = json.object().put("interval", Interval { count, unit }).finish()
-  expect admin().put("/grades/{number}", body).status() == 200
+pub fn set_grade(number: Int, count: Count, unit: Unit, recheck: Interval? = none) {
+  var body = json.object().put("interval", Interval { count, unit })
+  if recheck is some(period) { body = body.put("recheck", period) }
+  expect admin().put("/grades/{number}", body.finish()).status() == 200
 }
+
+pub fn months(count: Count) -> Interval { Interval { count, unit: :months } }
 
 pub data TestCrew { id: Int, supervisor: Person, surveyor: Person }
 
@@ -96,11 +101,26 @@ pub fn set_usual_grades() {
   set_grade(3, 6, :months)
 }
 
+// It's 2026-10-01, and the milder grades have rechecks.
+pub fn with_server_in_october(scene: fn()) {
+  with_server(() => {
+    move_clock(-24h * 151)
+    set_grade(1, 0, :days)
+    set_grade(2, 12, :months, recheck: months(6))
+    set_grade(3, 24, :months, recheck: months(12))
+    scene()
+  })
+}
+
 // Records a survey that finds one leak, and returns the leak's id.
 pub fn new_leak(crew: TestCrew, segment_id: Int, grade: Int, day: Str, at: Str = "No. 5") -> Int {
   finding = json.object().put("grade", grade).put("location", at).finish()
   body = "\{\"surveyed_on\":\"{day}\",\"leaks\":[{finding}]}"
   crew.surveyor.client.post("/segments/{segment_id}/surveys", body).int_at("leaks.0.id")
+}
+
+pub fn regrade_on(day: Str, id: Int, grade: Int) -> scenarios.Reply {
+  admin().post("/leaks/{id}/regrade", "\{\"grade\":{grade},\"graded_on\":\"{day}\"}")
 }
 
 // The leaks in the overdue report, in its order.

@@ -40,6 +40,7 @@ type Action =
   | regrade(by: Worker, leak: Which, grade: Level, when: When)
   | repair(by: Worker, leak: Which, when: When)
   | set_grade(grade: Level, count: Few, unit: Unit)
+  | set_recheck(grade: Level, count: Few?, unit: Unit)
   | set_survey_interval(segment: Which, count: Few, unit: Unit)
   | give_segment(segment: Which, crew: Which)
   | give_crew(crew: Which, supervisor: Which)
@@ -91,6 +92,7 @@ data Model {
   people: List<TestCrew>,  // Each crew's first supervisor and surveyor, who may since have moved.
   today: Date,
   allowed: List<Interval>,
+  rechecks: List<Interval?>,
   segments: List<ModelSegment>,
   supervisor_of_crew: List<Which> = [0, 1, 2],
   crew_of_surveyor: List<Which?> = [0, 1, 2],
@@ -104,6 +106,11 @@ fn Model.reaches(self, by: Worker, segment: Which) -> Bool {
 }
 
 fn Model.is_late(self, leak: ModelLeak) -> Bool { leak.repaired is none and @today > leak.due }
+
+fn Model.next_recheck(self, leak: ModelLeak) -> Date? {
+  if leak.repaired is not none { return none }
+  end_of(try @rechecks[leak.grade() - 1], leak.seen())
+}
 
 fn Model.late_leaks(self) -> List<ModelLeak> {
   @leaks.filter(leak => @is_late(leak)).sorted_by(leak => (leak.grade(), leak.due, leak.id))
@@ -163,14 +170,21 @@ fn Model.start() -> Model {
     Interval { count: 1, unit: :months },
   ]
 
-  for i, interval in allowed { set_grade(i + 1, interval.count, interval.unit) }
+  rechecks: List<Interval?> = [
+    none,
+    Interval { count: 2, unit: :days },
+    Interval { count: 1, unit: :months },
+  ]
+
+  for i, interval in allowed { set_grade(i + 1, interval.count, interval.unit, rechecks[i]) }
   segments = List.filled_by(3, i => ModelSegment {
     id: new_segment(people[i], segment_names[i]),
     crew: i,
     interval: yearly,
   })
 
-  Model { people, today: Date.of(2027, 3, 1) else panic("that's a date"), allowed, segments }
+  today = Date.of(2027, 3, 1) else panic("that's a date")
+  Model { people, today, allowed, rechecks, segments }
 }
 
 fn Model.client(self, by: Worker) -> TestClient {
@@ -235,6 +249,14 @@ fn Model.act(edit self, action: Action) {
     :set_grade(grade, count, unit) => {
       set_grade(grade, count, unit)
       @allowed[grade - 1] = Interval { count, unit }
+      @rechecks[grade - 1] = none
+    }
+    :set_recheck(grade, count, unit) => {
+      recheck = count.map(n => Interval { count: n, unit })
+      body = json.object().put("interval", @allowed[grade - 1]).put("recheck", recheck).finish()
+      status = admin().put("/grades/{grade}", body).status()
+      expect status == if count == some(0) { 400 } else { 200 }
+      if status == 200 { @rechecks[grade - 1] = recheck }
     }
     :set_survey_interval(segment, count, unit) => {
       interval = Interval { count, unit }
@@ -324,6 +346,9 @@ fn Model.check_lists(self, by: Worker) {
   expect column(leaks, "id") == own.map(leak => "{leak.id}")
   expect column(leaks, "deadline") == own.map(leak => "\"{leak.due}\"")
   expect column(leaks, "is_overdue") == own.map(leak => "{@is_late(leak)}")
+  rechecks =
+    json.parse(leaks.body).at("items").items().map(leak => leak.at("next_recheck_on").opt_text())
+  expect rechecks == own.map(leak => @next_recheck(leak).map(day => "{day}"))
 
   var due = List<Text>()
   for i, segment in @segments {
@@ -404,6 +429,7 @@ test "the server agrees with a plain model at the ends of months, and through ha
     :survey(:surveyor(2), 2, 3, :today),
     :survey(:surveyor(1), 2, 3, :today),
     :set_grade(2, 1, :months),
+    :set_recheck(2, 1, :months),
     :regrade(:surveyor(1), 0, 2, :today),
     :move_surveyor(1, none),
     :repair(:surveyor(1), 1, :today),

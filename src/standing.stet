@@ -95,3 +95,21 @@ pub fn Standing.is_overdue(self, today: Date) -> Bool {
 
   @repaired_on is none and @deadline < today
 }
+
+// This is never stored, so it follows a change to the grade's `recheck` at once.
+pub fn Standing.next_recheck(self, scale: [Grade]) -> Date? {
+  claim if @repaired_on is not none { result is none }
+  claim if @repaired_on is none {
+    any grade in scale {
+      grade.number == @grade and result == grade.recheck.map(period => period.after(@graded_on))
+    }
+  }
+
+  // A leak that has just been graded is never due for a recheck that same day.
+  claim if result is some(day) { @graded_on < day }
+
+  if @repaired_on is not none { return none }
+  grade = scale.first_where(known => known.number == @grade)
+    else panic("the database keeps each grade that a leak has")
+  grade.recheck.map(period => period.after(@graded_on))
+}

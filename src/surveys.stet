@@ -11,6 +11,7 @@ import server/verbs { Verbs }
 import ./access { Member }
 import ./calendar { Day }
 import ./fields { Paging }
+import ./grades
 import ./leaks { Finding, LeakView }
 import ./schedule { Schedule }
 import ./segments { Segment }
@@ -33,7 +34,11 @@ data Recorded is Json { survey: Flat<Survey>, leaks: List<LeakView> }
 
 fn record_survey(caller: Member, edit tx: Tx, id: Int, new: NewSurvey) -> Created<Recorded> {
   claim before Schedule.surveyed(_, day) { calendar.is_day_of_work(day, new.surveyed_on) }
-  claim if succeeds { leaks.add_findings(findings: new.leaks) returned _ }
+  claim if succeeds {
+    any grades.all returned scale {
+      leaks.add_findings(findings: new.leaks, scale: scale) returned _
+    }
+  }
 
   today = calendar.today()
   surveyed_on = calendar.day_of_work("surveyed_on", new.surveyed_on, today)
@@ -43,6 +48,7 @@ fn record_survey(caller: Member, edit tx: Tx, id: Int, new: NewSurvey) -> Create
     values ({id}, {surveyed_on}, {caller.account_id}) returning *
     """))
 
-  found = leaks.add_findings(caller, edit tx, survey, new.leaks)
-  Created(Recorded { survey: Flat(survey), leaks: found.map(leak => leak.view(today)) })
+  scale = grades.all(edit tx)
+  found = leaks.add_findings(caller, edit tx, survey, new.leaks, scale)
+  Created(Recorded { survey: Flat(survey), leaks: found.map(leak => leak.view(scale, today)) })
 }

@@ -52,11 +52,13 @@ fn regrade(caller: Member, edit tx: Tx, id: Int, sent: Regrade) -> LeakView {
   }
 
   day = calendar.day_of_work("graded_on", sent.graded_on, calendar.today())
-  grade = grades.pick(grades.all(edit tx), sent.grade)
+  scale = grades.all(edit tx)
+  grade = grades.pick(scale, sent.grade)
   leak = error.found(tx.find<Leak>(access.leaks(caller), id))
   previous = grade_on(caller, edit tx, leak, day)
   standing = leak.standing.regraded(grade, day, previous) catch refusal { fail conflict(refusal) }
   record_visit(caller, edit tx, leak, standing, :regraded, day, grade.number)
+    .view(scale, calendar.today())
 }
 
 // The leak's grade at the end of `day`, going by the regrades that have been entered so far.
@@ -82,9 +84,11 @@ fn repair(caller: Member, edit tx: Tx, id: Int, sent: Repair) -> LeakView {
   }
 
   day = calendar.day_of_work("repaired_on", sent.repaired_on, calendar.today())
+  scale = grades.all(edit tx)
   leak = error.found(tx.find<Leak>(access.leaks(caller), id))
   standing = leak.standing.repaired(day) catch refusal { fail conflict(refusal) }
   record_visit(caller, edit tx, leak, standing, :repaired, day, standing.grade)
+    .view(scale, calendar.today())
 }
 
 fn record_visit(
@@ -95,7 +99,7 @@ fn record_visit(
   outcome: Outcome,
   day: Date,
   grade: GradeNumber,
-) -> LeakView {
+) -> Leak {
   after = Leak { ..before, standing }
   tx.save(access.leaks(caller), before, after)
   tx.execute("""
@@ -103,7 +107,7 @@ fn record_visit(
     values ({before.id}, {day}, {caller.account_id}, {outcome}, {grade}, {standing.deadline})
     """)
 
-  after.view(calendar.today())
+  after
 }
 
 fn conflict(refusal: Refusal) -> error.Error {
