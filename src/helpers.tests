@@ -123,6 +123,21 @@ pub fn regrade_on(day: Str, id: Int, grade: Int) -> scenarios.Reply {
   admin().post("/leaks/{id}/regrade", "\{\"grade\":{grade},\"graded_on\":\"{day}\"}")
 }
 
+// North has Elm, Oak and Ash, which are segments 1 to 3, and leaks 1 to 4 are on Ash. It's for a
+// server in October.
+pub fn north_with_work() -> TestCrew {
+  north = new_crew("North")
+  (elm, _, ash) = (new_segment(north, "Elm"), new_segment(north, "Oak"), new_segment(north, "Ash"))
+  expect admin().post("/segments/{elm}/surveys", `{"surveyed_on":"2025-10-15"}`).status() == 201
+  slower = json.object().put("interval", months(60)).finish()
+  expect admin().patch("/segments/{ash}", slower).status() == 200
+
+  found = [(3, "2025-10-15"), (2, "2025-10-15"), (2, "2026-04-16"), (1, "2026-09-30")]
+  for i, (grade, day) in found { _ = new_leak(north, ash, grade, day, at: "No. {i + 1}") }
+  expect regrade_on("2026-04-15", 2, 2).status() == 200
+  north
+}
+
 // The leaks in the overdue report, in its order.
 pub fn reported_ids() -> List<Int> {
   report = admin().get("/reports/overdue")

@@ -22,6 +22,8 @@ fn set_up_crew(name: Str) -> Customer {
   }
 
   repaired = new_leak(crew, segment, 1, "2027-01-10")
+  recheck = "\{\"leak_id\":{repaired - 1},\"grade\":2}"
+  _ = surveyor.post("/segments/{segment}/surveys", "\{\"rechecks\":[{recheck}]}")
   _ = surveyor.post("/leaks/{repaired}/repair", `{"repaired_on":"2027-01-10"}`)
   _ = admin().patch("/accounts/{crew.surveyor.id}", "\{\"crew_id\":{crew.id}}")
   spare = add_person("{name}-spare", "surveyor", crew.id)

@@ -35,8 +35,12 @@ table When   | days_ago: Int {
 // A supervisor reaches every segment, so their work is never refused for its crew.
 type Worker = supervisor | surveyor(Which)
 
+// Each is a leak and the grade that a survey found it at.
+type Rechecks = List<(Which, Level)> where it.size <= 3
+
 type Action =
   | survey(by: Worker, segment: Which, found: Level?, when: When)
+  | recheck(by: Worker, segment: Which, rechecks: Rechecks, when: When)
   | regrade(by: Worker, leak: Which, grade: Level, when: When)
   | repair(by: Worker, leak: Which, when: When)
   | set_grade(grade: Level, count: Few, unit: Unit)
@@ -125,6 +129,35 @@ fn Model.status_of_work(self, by: Worker, segment: Which, day: Date, success: In
 fn Model.status_of_regrade(self, by: Worker, leak: ModelLeak, day: Date) -> Int {
   was_leaking = day >= leak.found and (leak.repaired.map(repair => day < repair) else true)
   @status_of_work(by, leak.segment, day, if was_leaking { 200 } else { 409 })
+}
+
+fn Model.status_of_rechecks(
+  self,
+  by: Worker,
+  segment: Which,
+  rechecks: Rechecks,
+  day: Date,
+) -> Int {
+  if rechecks.any(one => rechecks.count(other => other.0 == one.0) > 1) { return 400 }
+  status = @status_of_work(by, segment, day, 201)
+  if status != 201 { return status }
+
+  for (which, _) in rechecks {
+    leak = @leaks[@leaks.size - 1 - which]
+    if leak.segment != segment { return 404 }
+    if @status_of_regrade(by, leak, day) != 200 { return @status_of_regrade(by, leak, day) }
+  }
+
+  201
+}
+
+fn Model.regrade(edit self, at: Int, grade: Level, day: Date) {
+  reset = end_of(@allowed[grade - 1], day)
+  edit leak = @leaks[at]
+  place = leak.gradings.count(grading => grading.0 <= day)
+  leak.gradings.insert(place, (day, grade))
+  if grade < leak.gradings[place - 1].1 and reset < leak.due { leak.due = reset }
+  leak.visits.push(ModelVisit { day, grade, due: leak.due })
 }
 
 fn Model.status_of_repair(self, by: Worker, leak: ModelLeak, day: Date) -> Int {
@@ -221,19 +254,26 @@ fn Model.act(edit self, action: Action) {
         gradings: [(day, grade)],
       })
     }
+    :recheck(by, segment, rechecks, when) => {
+      (newest, day) = (@leaks.size - 1, plus_days(@today, -when.days_ago))
+      named = rechecks.map(((which, grade)) => {
+        json.object().put("leak_id", @leaks[newest - which].id).put("grade", grade).finish()
+      })
+
+      body = "\{\"surveyed_on\":\"{day}\",\"rechecks\":[{named.join(",")}]}"
+      status = @client(by).post("/segments/{@segments[segment].id}/surveys", body).status()
+      expect status == @status_of_rechecks(by, segment, rechecks, day)
+      if status != 201 { return }
+
+      @segments[segment].surveys.push(day)
+      for (which, grade) in rechecks { @regrade(newest - which, grade, day) }
+    }
     :regrade(by, which, grade, when) => {
       (at, day) = (@leaks.size - 1 - which, plus_days(@today, -when.days_ago))
       body = "\{\"grade\":{grade},\"graded_on\":\"{day}\"}"
       status = @client(by).post("/leaks/{@leaks[at].id}/regrade", body).status()
       expect status == @status_of_regrade(by, @leaks[at], day)
-      if status != 200 { return }
-
-      reset = end_of(@allowed[grade - 1], day)
-      edit leak = @leaks[at]
-      place = leak.gradings.count(grading => grading.0 <= day)
-      leak.gradings.insert(place, (day, grade))
-      if grade < leak.gradings[place - 1].1 and reset < leak.due { leak.due = reset }
-      leak.visits.push(ModelVisit { day, grade, due: leak.due })
+      if status == 200 { @regrade(at, grade, day) }
     }
     :repair(by, which, when) => {
       (at, day) = (@leaks.size - 1 - which, plus_days(@today, -when.days_ago))
@@ -405,13 +445,19 @@ test "the server agrees with a plain model" (actions: Actions) {
 }
 
 // Few histories of every kind of action have many visits to one leak, so these have nothing else.
-type Step = regrade(Level, When) | repair(When) | set_grade(Level, Few)
+type Step =
+  | regrade(Level, When)
+  | recheck(Level, Level, When)
+  | repair(When)
+  | set_grade(Level, Few)
+
 type Steps = List<Step> where it.size <= 12
 
 test "the server agrees with a plain model when a leak's visits come in any order" (steps: Steps) {
   set_time_limit(5m)
   check_history(steps.map(step => match step {
     :regrade(grade, when) => Action.regrade(:supervisor, 0, grade, when)
+    :recheck(other, grade, when) => Action.recheck(:supervisor, 0, [(2, other), (0, grade)], when)
     :repair(when) => Action.repair(:supervisor, 0, when)
     :set_grade(grade, days) => Action.set_grade(grade, days, :days)
   }))

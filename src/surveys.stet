@@ -1,4 +1,5 @@
-// A survey is one walk along a segment, and is recorded along with the leaks that it found.
+// A survey is one walk along a segment, and is recorded along with the leaks that it found and
+// those that it rechecked.
 import error
 import format { Flat }
 import json { Json }
@@ -15,6 +16,7 @@ import ./grades
 import ./leaks { Finding, LeakView }
 import ./schedule { Schedule }
 import ./segments { Segment }
+import ./visits { Rechecks }
 
 pub fn add_routes(edit router: access.Router) {
   router.query("GET /segments/:id/surveys", list_surveys)
@@ -29,8 +31,8 @@ fn list_surveys(caller: Member, edit tx: Tx, id: Int, paging: Paging) -> Page<Su
   tx.page<Survey>(rows, "id desc", paging.page())
 }
 
-data NewSurvey is Json { surveyed_on: Day?, leaks: List<Finding> = [] }
-data Recorded is Json { survey: Flat<Survey>, leaks: List<LeakView> }
+data NewSurvey is Json { surveyed_on: Day?, leaks: List<Finding> = [], rechecks: Rechecks = [] }
+data Recorded is Json { survey: Flat<Survey>, leaks: List<LeakView>, rechecked: List<LeakView> }
 
 fn record_survey(caller: Member, edit tx: Tx, id: Int, new: NewSurvey) -> Created<Recorded> {
   claim before Schedule.surveyed(_, day) { calendar.is_day_of_work(day, new.surveyed_on) }
@@ -49,6 +51,13 @@ fn record_survey(caller: Member, edit tx: Tx, id: Int, new: NewSurvey) -> Create
     """))
 
   scale = grades.all(edit tx)
+
+  // The rechecks come first, so that none can name a leak that this survey adds.
+  rechecked = visits.add_rechecks(caller, edit tx, survey, new.rechecks, scale)
   found = leaks.add_findings(caller, edit tx, survey, new.leaks, scale)
-  Created(Recorded { survey: Flat(survey), leaks: found.map(leak => leak.view(scale, today)) })
+  Created(Recorded {
+    survey: Flat(survey),
+    leaks: found.map(leak => leak.view(scale, today)),
+    rechecked: rechecked.map(leak => leak.view(scale, today)),
+  })
 }

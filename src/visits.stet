@@ -8,9 +8,10 @@ import server/verbs { Verbs }
 import ./access { Leaks, Member }
 import ./calendar { Day }
 import ./fields { Paging }
-import ./grades { GradeNumber }
+import ./grades { Grade, GradeNumber }
 import ./leaks { Leak, LeakView }
 import ./standing { Refusal, Standing }
+import ./surveys { Survey }
 
 pub fn add_routes(edit router: access.Router) {
   router.query("GET /leaks/:id/visits", list_visits)
@@ -55,10 +56,38 @@ fn regrade(caller: Member, edit tx: Tx, id: Int, sent: Regrade) -> LeakView {
   scale = grades.all(edit tx)
   grade = grades.pick(scale, sent.grade)
   leak = error.found(tx.find<Leak>(access.leaks(caller), id))
+  record_regrade(caller, edit tx, leak, grade, day).view(scale, calendar.today())
+}
+
+pub data Recheck is Json { leak_id: Int, grade: GradeNumber }
+
+pub type Rechecks = List<Recheck>
+  where Set.of(it.map(recheck => recheck.leak_id)).size == it.size, "can't name a leak twice"
+
+// Regrades each of these leaks on the survey's day, and returns them in the same order. Fails with
+// 404 for one that isn't on the survey's segment.
+pub fn add_rechecks(
+  caller: Member,
+  edit tx: Tx,
+  survey: Survey,
+  rechecks: [Recheck],
+  scale: [Grade],
+) -> List<Leak> {
+  on_segment = access.leaks(caller).where("segment_id = {survey.segment_id}")
+  var rechecked = List<Leak>()
+  for recheck in rechecks {
+    grade = grades.pick(scale, recheck.grade)
+    leak = error.found(tx.find<Leak>(on_segment, recheck.leak_id))
+    rechecked.push(record_regrade(caller, edit tx, leak, grade, survey.surveyed_on))
+  }
+
+  rechecked
+}
+
+fn record_regrade(caller: Member, edit tx: Tx, leak: Leak, grade: Grade, day: Date) -> Leak {
   previous = grade_on(caller, edit tx, leak, day)
   standing = leak.standing.regraded(grade, day, previous) catch refusal { fail conflict(refusal) }
   record_visit(caller, edit tx, leak, standing, :regraded, day, grade.number)
-    .view(scale, calendar.today())
 }
 
 // The leak's grade at the end of `day`, going by the regrades that have been entered so far.
