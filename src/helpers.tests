@@ -146,6 +146,25 @@ pub fn reported_ids() -> List<Int> {
   rows[1..].map(row => row.cut('<').0.to_int() else panic("a row begins with its leak's id"))
 }
 
+// The items on one page of the plan, each as in "repair 4 on 2026-09-30, late".
+pub fn work_in(page: scenarios.Reply) -> List<Text> {
+  json.parse(page.body).at("items").items().map(item => {
+    subject = item.at("leak_id").opt_int().map(id => "{id}") else item.at("segment_name").text()
+    mark = if item.at("is_late").bool() { ", late" } else { "" }
+    "{item.at("kind").text()} {subject} on {item.at("due_on").text()}{mark}"
+  })
+}
+
+// The items on all of its pages.
+pub fn plan_of(client: TestClient, query: Str = "") -> List<Text> {
+  var items = List<Text>(), after: Text = ""
+  loop {
+    page = client.get("/plan?{query}&after={after}")
+    items.append(work_in(page))
+    after = json.parse(page.body).at("next").opt_text() else return items
+  }
+}
+
 // A scene begins at 03:00 in Chicago.
 pub const until_six = 3h
 

@@ -19,6 +19,7 @@ import ./filing
 import ./grades
 import ./leaks { Leak }
 import ./morning { Mailer }
+import ./plan
 import ./report
 import ./schedule { Schedule }
 import ./segments
@@ -58,6 +59,7 @@ fn add_routes(edit router: access.Router, mailer: Mailer) {
   surveys.add_routes(edit router)
   leaks.add_routes(edit router)
   visits.add_routes(edit router)
+  plan.add_routes(edit router)
   browser.add_routes(edit router)
 
   // A bearer token has no kind, which is written "_".

@@ -77,6 +77,7 @@ fn keep_from_other_crews(make_secret: fn(edit two_worlds.Worlds, TestClient, [Te
       "/leaks?limit=1",
       "/leaks?segment_id=1&open=false",
       "/segments?crew_id=1&due_by=2028-02-01",
+      "/plan?crew_id=1&through=2030-01-01",
     ])
   })
 }

@@ -165,6 +165,34 @@ fn Model.status_of_repair(self, by: Worker, leak: ModelLeak, day: Date) -> Int {
   @status_of_work(by, leak.segment, day, if is_in_order { 200 } else { 409 })
 }
 
+// `rank` is 0 for a repair, 1 for a recheck and 2 for a survey, whose `grade` is 0.
+data ModelWork { day: Date, rank: Which, grade: Int, id: Int, segment: Which }
+
+const kind_names: List<Text> = ["repair", "recheck", "survey"]
+
+fn Model.work_through(self, last: Date) -> List<ModelWork> {
+  var all = List<ModelWork>()
+  for leak in @leaks {
+    repair = ModelWork {
+      day: leak.due,
+      rank: 0,
+      grade: leak.grade(),
+      id: leak.id,
+      segment: leak.segment,
+    }
+
+    if leak.repaired is none { all.push(repair) }
+    if @next_recheck(leak) is some(day) { all.push(ModelWork { ..repair, day, rank: 1 }) }
+  }
+
+  for i, segment in @segments {
+    day = segment.next_survey() else @today
+    all.push(ModelWork { day, rank: 2, grade: 0, id: segment.id, segment: i })
+  }
+
+  all.filter(work => work.day <= last).sorted_by(work => (work.day, work.rank, work.grade, work.id))
+}
+
 fn Model.mail_for(self, supervisor: Int) -> List<Text> {
   late =
     @late_leaks().filter(leak => @supervisor_of_crew[@segments[leak.segment].crew] == supervisor)
@@ -399,6 +427,36 @@ fn Model.check_lists(self, by: Worker) {
   expect column(client.get("/segments?due_by={@today}"), "id") == due
 }
 
+fn Model.check_plan(self, by: Worker, query: Str, expected: [ModelWork]) {
+  page = @client(by).get("/plan?{query}")
+  expect List.filled_by(page.int_at("items.size"), i => page.json_at("items.{i}"))
+    == expected.map(work => {
+      crew = @segments[work.segment].crew
+      item = json.object()
+        .put("kind", kind_names[work.rank])
+        .put("due_on", work.day)
+        .put("is_late", work.day < @today)
+        .put("crew_id", @people[crew].id)
+        .put("crew_name", crew_names[crew])
+        .put("segment_id", @segments[work.segment].id)
+        .put("segment_name", segment_names[work.segment])
+      if work.rank == 2 { return item.finish() }
+      item.put("leak_id", work.id).put("grade", work.grade).put("location", "x").finish()
+    })
+}
+
+fn Model.check_plans(self) {
+  usual = @work_through(plus_days(@today, 14))
+  for who in 0..3 {
+    @check_plan(:surveyor(who), "", usual.filter(work => @reaches(:surveyor(who), work.segment)))
+  }
+
+  far = plus_days(@today, 400)
+  @check_plan(:supervisor, "through={far}", @work_through(far))
+  first_crews = @work_through(@today).filter(work => @segments[work.segment].crew == 0)
+  @check_plan(:supervisor, "through={@today}&crew_id={@people[0].id}", first_crews)
+}
+
 fn Model.check_visits(self) {
   for leak in @leaks {
     visits = admin().get("/leaks/{leak.id}/visits")
@@ -430,6 +488,7 @@ fn check_history(actions: [Action]) {
       model.check_report()
       model.check_filing()
       model.check_next_surveys()
+      model.check_plans()
       model.check_lists(:supervisor)
       for who in 0..3 { model.check_lists(:surveyor(who)) }
       expect since.outgoing_calls("MAIL").size == model.mails_sent

@@ -6,17 +6,18 @@ import tasks
 import server/scenarios { becomes_true }
 import server/test_db
 import ./helpers {
-  admin, months, new_crew, new_leak, new_segment, north_with_work, regrade_on, reported_ids,
-  set_grade, test_keys, with_server_in_october,
+  admin, months, new_crew, new_leak, new_segment, north_with_work, plan_of, regrade_on,
+  reported_ids, set_grade, test_keys, with_server_in_october,
 }
 
 with scenarios
 with Keys, keys.KeyChecks = test_keys()
 
-// It's leak 1, on North's segment 1.
+// It's leak 1, on a segment whose next survey is a year off.
 fn find_leak(grade: Int, day: Str) {
   north = new_crew("north")
   expect new_leak(north, new_segment(north, "Elm St"), grade, day) == 1
+  expect admin().post("/segments/1/surveys", `{}`).status() == 201
 }
 
 fn dates_in(leak: Str) -> Text {
@@ -30,10 +31,12 @@ test "a regrade to the same grade counts as a recheck, and moves no deadline" {
   with_server_in_october(() => {
     find_leak(2, "2026-03-31")
     expect dates_of(1) == "due 2027-03-31, recheck 2026-09-30" and reported_ids().is_empty()
+    expect plan_of(admin()) == ["recheck 1 on 2026-09-30, late"]
 
     rechecked = admin().post("/leaks/1/regrade", `{"grade":2}`)
     expect dates_in(rechecked.body) == "due 2027-03-31, recheck 2027-04-01"
     expect admin().get("/leaks").json_at("items.0") == rechecked.body
+    expect plan_of(admin()).is_empty()
   })
 }
 
@@ -45,6 +48,7 @@ test "the next recheck goes by the present grade and its day, until the leak is 
     expect dates_in(regrade_on("2026-07-01", 1, 1).body) == "due 2026-07-01, recheck 2027-08-01"
     expect dates_in(admin().post("/leaks/1/repair", `{}`).body) == "due 2026-07-01, recheck never"
     expect dates_of(1) == "due 2026-07-01, recheck never"
+    expect plan_of(admin(), "through=2027-09-30").is_empty()
   })
 }
 
@@ -56,9 +60,10 @@ test "a change to a grade's recheck reaches the leaks on record, and moves no de
 
     set_grade(3, 24, :months, recheck: months(12))
     expect dates_of(1) == "due 2027-06-01, recheck 2026-06-01"
+    expect plan_of(admin()) == ["recheck 1 on 2026-06-01, late"]
 
     set_grade(3, 24, :months)
-    expect dates_of(1) == "due 2027-06-01, recheck never"
+    expect dates_of(1) == "due 2027-06-01, recheck never" and plan_of(admin()).is_empty()
   })
 }
 

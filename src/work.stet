@@ -1,0 +1,87 @@
+// The repairs, rechecks and surveys that are coming due. The plan, its page and the morning mail
+// all read them from here.
+import json { Json }
+import sql { Row, Rows }
+import time { Date }
+import ./access { Leaks, Segments }
+import ./grades { GradeNumber }
+
+// A query has a kind as its rank, which orders the work of one day.
+pub table Kind | rank: Int {
+  repair       | 1
+  recheck      | 2
+  survey       | 3
+}
+
+pub Kind is Json
+
+pub Kind is Row {
+  Cell = Int
+  fn written_as(self) -> Int { @rank }
+}
+
+pub const days_ahead = 14
+
+// The mail looks as far ahead as this, and so does a plan that isn't given a day.
+pub fn usual_horizon(today: Date) -> Date {
+  claim time.days_between(today, result) == 14
+
+  today.plus_days(days_ahead) else panic("today is long before the year 10000")
+}
+
+// `id` is the segment's for a survey, which has no grade, and otherwise the leak's.
+pub data Due is Row { due_on: Date, kind: Kind, grade: GradeNumber?, id: Int, segment_id: Int }
+
+pub fn in_order() -> sql.Order<Due> { "due_on, kind, grade, id" }
+
+pub fn Due.is_late(self, today: Date) -> Bool {
+  claim result == (time.days_between(@due_on, today) >= 1)
+
+  @due_on < today
+}
+
+// All work on `segments` that's due on or before `through`. The database works out a recheck's day
+// as Standing.next_recheck does, so that it can sort and page by it.
+pub fn due(leaks: Rows<Leaks>, segments: Rows<Segments>, today: Date, through: Date) -> Rows<Due> {
+  open = leaks.where("repaired_on is null and segment_id in (select segment.id from {segments})")
+  all: Rows<Due> = """
+    select deadline as due_on, {Kind.repair}::int as kind, grade, id, segment_id from {open}
+    union all
+    select end_of_interval(graded_on, recheck_count, recheck_unit), {Kind.recheck}::int,
+      leak.grade, id, segment_id
+    from {open} join {access.grades()} on grade.number = leak.grade where recheck_count is not null
+    union all
+    select coalesce(next_survey_on, {today}), {Kind.survey}::int, null, id, id from {segments}
+    """
+  all.where("due_on <= {through}")
+}
+
+// Some work, with the names that a person needs to find it. A survey has no location.
+pub data Item is Row {
+  due: Due,
+  crew_id: Int,
+  crew_name: Text,
+  segment_name: Text,
+  location: Text?,
+}
+
+pub fn Item.leak_id(self) -> Int? {
+  if @due.kind == :survey { none } else { @due.id }
+}
+
+// Reads the items for `wanted`, in that order.
+pub fn items(wanted: [Due], leaks: Rows<Leaks>, segments: Rows<Segments>) -> sql.Statement<Item> {
+  """
+    select due.due_on, due.kind, due.grade, due.id, due.segment_id, segment.crew_id,
+      crew.name as crew_name, segment.name as segment_name, leak.location
+    from unnest(
+        {wanted.map(due => due.due_on)}::date[], {wanted.map(due => due.kind)}::int[],
+        {wanted.map(due => due.grade)}::int[], {wanted.map(due => due.id)}::bigint[],
+        {wanted.map(due => due.segment_id)}::bigint[])
+      with ordinality as due (due_on, kind, grade, id, segment_id, place)
+    join {segments} on segment.id = due.segment_id
+    join {access.crews()} on crew.id = segment.crew_id
+    left join {leaks} on leak.id = due.id and due.kind <> {Kind.survey}::int
+    order by due.place
+    """
+}
