@@ -25,7 +25,7 @@ fn new_cookie(token: Str) -> Text {
 // It goes on sending the cookie whatever it's told, as someone who has copied one would.
 fn with_cookie(value: Str) -> TestClient { anonymous().with_header("cookie", "token={value}") }
 
-const reports: List<Text> = ["/reports/overdue", "/reports/leaks.csv"]
+const reports: List<Text> = ["/reports/overdue", "/reports/plan", "/reports/leaks.csv"]
 
 fn opens_reports(client: TestClient) -> Bool {
   reports.all(path => client.get(path).status() == 200)
@@ -154,7 +154,7 @@ test "a report isn't sent if the session ends while the request arrives" {
   with_server(() => {
     sue = add_person("sue", "supervisor").id
     browser = with_cookie(new_cookie(new_token(sue)))
-    path = reports[each(0, 1)]
+    path = reports[each(0, 1, 2)]
     accept = each("*/*", "text/html")
     (reply, _) = tasks.all(
       () => browser.with_header("accept", accept).with_slow_body(1s).call("GET", path, `{}`),

@@ -9,5 +9,7 @@
   th { position: sticky; top: 0; background: #e8ebee; }
   td { border-bottom: 1px solid #ddd; vertical-align: top; }
   .narrow { width: 6rem; }
+  .date { width: 9rem; }
+  .late { background: #fde8e6; color: #8c1d12; font-weight: 600; }
   .sign-out { float: right; }
 </style>

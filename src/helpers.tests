@@ -165,6 +165,13 @@ pub fn plan_of(client: TestClient, query: Str = "") -> List<Text> {
   }
 }
 
+// Each row of the plan's page, as its class and then its cells, with commas between them.
+pub fn plan_page_rows(page: scenarios.Reply) -> List<Text> {
+  expect page.status() == 200 and page.contains("End of the plan")
+  markup = page.body.replace("\n", "").replace(`"><td>`, ",").replace("</td><td>", ",")
+  markup.split_text(`<tr class="`).list()[1..].map(row => copy row.cut_text("</td></tr>").0)
+}
+
 // A scene begins at 03:00 in Chicago.
 pub const until_six = 3h
 

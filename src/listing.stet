@@ -27,7 +27,7 @@ pub fn ids_as_recorded(leaks: Rows<Leaks>) -> List<Int> {
   ids
 }
 
-const batch_size = 500
+pub const batch_size = 500
 
 // Passes on the entries for `ids`, in that order. Each batch is a query of its own, so a slow
 // client holds no connection to the database.

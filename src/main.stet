@@ -20,6 +20,7 @@ import ./grades
 import ./leaks { Leak }
 import ./morning { Mailer }
 import ./plan
+import ./plan_report
 import ./report
 import ./schedule { Schedule }
 import ./segments
@@ -65,6 +66,7 @@ fn add_routes(edit router: access.Router, mailer: Mailer) {
   // A bearer token has no kind, which is written "_".
   router.with(http.Options { caller_kinds: ["_", "browser"] }, reports => {
     report.add_routes(edit reports)
+    plan_report.add_routes(edit reports)
     filing.add_routes(edit reports)
   })
 

@@ -5,7 +5,8 @@ import time { Date }
 import server/scenarios { TestClient, becomes_true, checkpoint, kill, move_clock, start, wait }
 import server/test_db
 import ./helpers {
-  TestCrew, admin, mails_to, new_crew, new_segment, set_grade, test_keys, with_server,
+  TestCrew, admin, mails_to, new_crew, new_segment, plan_page_rows, set_grade, test_keys,
+  with_server,
 }
 import ./intervals { Interval, Unit }
 
@@ -457,6 +458,16 @@ fn Model.check_plans(self) {
   @check_plan(:supervisor, "through={@today}&crew_id={@people[0].id}", first_crews)
 }
 
+fn Model.check_plan_page(self) {
+  rows = plan_page_rows(admin().get("/reports/plan"))
+  expect rows == @work_through(plus_days(@today, 14)).map(work => {
+    due = if work.day < @today { "late,{work.day} (late)" } else { "coming,{work.day}" }
+    place = "{crew_names[@segments[work.segment].crew]},{segment_names[work.segment]}"
+    if work.rank == 2 { return "{due},survey,,,{place}," }
+    "{due},{kind_names[work.rank]},{work.id},{work.grade},{place},x"
+  })
+}
+
 fn Model.check_visits(self) {
   for leak in @leaks {
     visits = admin().get("/leaks/{leak.id}/visits")
@@ -489,6 +500,7 @@ fn check_history(actions: [Action]) {
       model.check_filing()
       model.check_next_surveys()
       model.check_plans()
+      model.check_plan_page()
       model.check_lists(:supervisor)
       for who in 0..3 { model.check_lists(:surveyor(who)) }
       expect since.outgoing_calls("MAIL").size == model.mails_sent

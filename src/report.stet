@@ -5,7 +5,7 @@ import server/http
 import server/page
 import server/verbs { Verbs }
 import ./access { Supervisor }
-import ./browser { head }
+import ./browser { head, sign_out_button }
 import ./calendar
 import ./listing { Entry }
 import ./overdue
@@ -27,9 +27,10 @@ fn send_report(by: Supervisor, edit out: http.Stream) {
   page.send_with(edit out, 200, [("cache-control", "no-store")], to => {
     to.add_now("""
       {head}<title>Overdue leaks on {today}</title>
-      <form class="sign-out" method="post" action="/sign-out"><button>Sign out</button></form>
+      {sign_out_button}
       <h1>Overdue leaks on {today}</h1>
       <p>{total}, with the worst grade first and then the longest overdue.
+      <a href="/reports/plan">See the plan</a> ·
       <a href="/reports/leaks.csv">Download every leak as CSV</a></p>
       <table><thead><tr>
       <th class="narrow">Leak</th><th class="narrow">Grade</th><th class="narrow">Deadline</th>

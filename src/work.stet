@@ -3,6 +3,7 @@
 import json { Json }
 import sql { Row, Rows }
 import time { Date }
+import server/db
 import ./access { Leaks, Segments }
 import ./grades { GradeNumber }
 
@@ -33,6 +34,17 @@ pub fn usual_horizon(today: Date) -> Date {
 pub data Due is Row { due_on: Date, kind: Kind, grade: GradeNumber?, id: Int, segment_id: Int }
 
 pub fn in_order() -> sql.Order<Due> { "due_on, kind, grade, id" }
+
+// Reads any number of rows in that same order, as they all stood at one moment.
+pub fn all_in_order(rows: Rows<Due>) -> List<Due> {
+  var all = List<Due>()
+  db.each_batch(
+    "select * from {rows} due order by due_on, kind, grade, id",
+    (batch: List<Due>) => all.extend(batch),
+  )
+
+  all
+}
 
 pub fn Due.is_late(self, today: Date) -> Bool {
   claim result == (time.days_between(@due_on, today) >= 1)
