@@ -264,7 +264,12 @@ pub fn visits(caller: Member) -> Writable<Visits, Everyone> {
 // ## The morning run
 
 // `recipient` has the supervisor's account, or no row if they have no crew.
-pub data SummaryScope { recipient: Rows<Accounts>, segments: Rows<Segments>, leaks: Rows<Leaks> }
+pub data SummaryScope {
+  recipient: Rows<Accounts>,
+  crews: Rows<Crews>,
+  segments: Rows<Segments>,
+  leaks: Rows<Leaks>,
+}
 
 // This has no caller, so package.stet lets only morning.stet use it.
 pub fn for_summary(supervisor_id: Int) -> SummaryScope {
@@ -276,5 +281,6 @@ pub fn for_summary(supervisor_id: Int) -> SummaryScope {
       .where("id in (select crew.supervisor_id from {own_crews})"),
     leaks: Leaks.rows().read_only().where("segment_id in (select segment.id from {own_segments})"),
     segments: own_segments,
+    crews: own_crews,
   }
 }

@@ -3,7 +3,7 @@ import keys
 import tasks
 import server/scenarios { TestClient, checkpoint, move_clock }
 import ./helpers {
-  TestCrew, add_person, admin, lines_of_mail, new_crew, new_leak, new_segment, reported_ids,
+  TestCrew, add_person, admin, overdue_lines_of_mail, new_crew, new_leak, new_segment, reported_ids,
   set_usual_grades, test_keys, until_six, with_server,
 }
 
@@ -77,7 +77,7 @@ test "a segment's leaks go with it, in the report, the filing and the mail" {
     since = checkpoint()
     move_clock(until_six)
     for (crew, leak, street) in [("north", 3, "Ash St"), ("south", 1, "Elm St")] {
-      expect lines_of_mail(since, crew) == [
+      expect overdue_lines_of_mail(since, crew) == [
         "Your crews have 1 overdue leak on 2027-03-01.",
         "",
         "{crew}: 1 of grade 2",

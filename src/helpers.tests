@@ -187,3 +187,9 @@ pub fn lines_of_mail(since: scenarios.Checkpoint, name: Str) -> List<Text> {
   expect gets_mail(since, name)
   mails_to(since, name)[0].body.lines().map(line => copy line)
 }
+
+// The mail's first part, which is on the overdue leaks.
+pub fn overdue_lines_of_mail(since: scenarios.Checkpoint, name: Str) -> List<Text> {
+  mail = lines_of_mail(since, name).join("\n")
+  mail.cut_text("\n\nWork that's late, or coming through").0.lines().map(line => copy line)
+}

@@ -194,7 +194,7 @@ fn Model.work_through(self, last: Date) -> List<ModelWork> {
   all.filter(work => work.day <= last).sorted_by(work => (work.day, work.rank, work.grade, work.id))
 }
 
-fn Model.mail_for(self, supervisor: Int) -> List<Text> {
+fn Model.overdue_lines_for(self, supervisor: Int) -> List<Text> {
   late =
     @late_leaks().filter(leak => @supervisor_of_crew[@segments[leak.segment].crew] == supervisor)
   if late.is_empty() { return ["Your crews have no overdue leaks on {@today}."] }
@@ -215,6 +215,38 @@ fn Model.mail_for(self, supervisor: Int) -> List<Text> {
   }
 
   if late.size > 20 { lines.push("The overdue report has {late.size - 20} more.") }
+  lines
+}
+
+fn counted(count: Int, noun: Str) -> Text { "{count} {noun}{if count == 1 { "" } else { "s" }}" }
+
+fn Model.mail_for(self, supervisor: Int) -> List<Text> {
+  last = plus_days(@today, 14)
+  own = @work_through(last)
+    .filter(work => @supervisor_of_crew[@segments[work.segment].crew] == supervisor)
+  var lines = @overdue_lines_for(supervisor)
+  lines.append(["", "Work that's late, or coming through {last}:"])
+  for crew, name in crew_names {
+    if @supervisor_of_crew[crew] != supervisor { continue }
+    var late = [0, 0, 0], coming = [0, 0, 0]
+    for work in own {
+      if @segments[work.segment].crew != crew { continue }
+      if work.day < @today { late[work.rank] += 1 } else { coming[work.rank] += 1 }
+    }
+
+    ahead = List.filled_by(3, rank => counted(coming[rank], kind_names[rank])).join(", ")
+    behind = "{counted(late[1], "late recheck")}, {counted(late[2], "late survey")}"
+    lines.push("{name}: {behind}; coming: {ahead}")
+  }
+
+  repairs = own.filter(work => work.rank == 0 and work.day >= @today)
+  if not repairs.is_empty() { lines.append(["", "Coming repairs, soonest first:"]) }
+  for work in repairs.first_items(20) {
+    place = "{segment_names[work.segment]}, x ({crew_names[@segments[work.segment].crew]})"
+    lines.push("Leak {work.id}, grade {work.grade}, due {work.day}: {place}")
+  }
+
+  if repairs.size > 20 { lines.push("The plan has {repairs.size - 20} more.") }
   lines
 }
 

@@ -1,5 +1,6 @@
 // The morning run. It saves a job for each supervisor, which works out their crews' overdue leaks
-// and mails them. So one bad address holds up nobody else, and a restart loses nothing.
+// and coming work, and mails them. So one bad address holds up nobody else, and a restart loses
+// nothing.
 import error
 import settings
 import smtp
@@ -10,6 +11,7 @@ import server/jobs_sql { Queue }
 import server/mail
 import ./access
 import ./calendar
+import ./outlook { Outlook }
 import ./summary { Summary }
 
 pub type Mailer { relay: mail.Relay, sender: smtp.Mailbox }
@@ -56,6 +58,7 @@ data Recipient is Row { name: Text, email: Text? }
 fn send_summary(mailer: Mailer, supervisor_id: Int) {
   // A mail never goes by the day of its run, which may have passed.
   claim before Summary.read(_, _, day) { calendar.today returned day }
+  claim before Outlook.read(_, day) { Summary.read(today: day) returned _ }
 
   scope = access.for_summary(supervisor_id)
   recipient = db.one<Recipient>("select name, email from {scope.recipient}")
@@ -63,12 +66,14 @@ fn send_summary(mailer: Mailer, supervisor_id: Int) {
   address = smtp.Address.parse(email else panic("the database gives each supervisor an address"))
     else fail jobs.give_up(error.other("a supervisor's address isn't valid"))
 
-  overdue = Summary.read(scope.leaks, scope.segments, calendar.today())
+  today = calendar.today()
+  overdue = Summary.read(scope.leaks, scope.segments, today)
+  coming = Outlook.read(scope, today)
   message = smtp.Mail {
     sender: mailer.sender,
     to: [smtp.Mailbox { name, address }],
     subject: overdue.subject(),
-    text: overdue.body(),
+    text: "{overdue.body()}\n{coming.text()}",
   }
 
   // There's no key, since a mailbox would hide a later try whose text is newer.

@@ -7,7 +7,7 @@ import server/scenarios {
 }
 import server/test_db
 import ./helpers {
-  add_person, admin, gets_mail, lines_of_mail, mails_to, new_crew, new_leak, new_segment,
+  add_person, admin, gets_mail, overdue_lines_of_mail, mails_to, new_crew, new_leak, new_segment,
   set_usual_grades, test_keys, until_six, with_server,
 }
 
@@ -30,7 +30,7 @@ test "at six each morning, each supervisor is mailed their own crews' overdue le
     move_clock(until_six - 2m)
     expect consistently(20s, () => since.outgoing_calls("MAIL").is_empty())
     move_clock(2m)
-    expect lines_of_mail(since, "north") == [
+    expect overdue_lines_of_mail(since, "north") == [
       "Your crews have 2 overdue leaks on 2027-03-01.",
       "",
       "east: 1 of grade 1",
@@ -40,7 +40,8 @@ test "at six each morning, each supervisor is mailed their own crews' overdue le
       "Leak 2, grade 1, due 2027-02-28: Ash St, No. 9 (east)",
       "Leak 1, grade 2, due 2027-02-09: Elm St, No. 5 (north)",
     ]
-    expect lines_of_mail(since, "south") == ["Your crews have no overdue leaks on 2027-03-01."]
+    expect overdue_lines_of_mail(since, "south")
+      == ["Your crews have no overdue leaks on 2027-03-01."]
     expect consistently(20s, () => since.outgoing_calls("MAIL").size == 2)
 
     move_clock(24h)
@@ -60,7 +61,7 @@ test "a long summary lists the worst and counts the rest" {
 
     since = checkpoint()
     move_clock(until_six)
-    lines = lines_of_mail(since, "north")
+    lines = overdue_lines_of_mail(since, "north")
     listed = lines.filter(line => line.starts_with("Leak "))
     expect listed.size == 20 and listed[0].starts_with("Leak 23, grade 1")
     expect lines.has("north: 22 of grade 2") and lines.has("The overdue report has 3 more.")
@@ -80,7 +81,7 @@ test "a summary that's read in several batches counts each overdue leak once" {
 
     since = checkpoint()
     move_clock(until_six)
-    lines = lines_of_mail(since, "north")
+    lines = overdue_lines_of_mail(since, "north")
     expect lines[..4]
       == ["Your crews have 1,000 overdue leaks on 2027-03-01.", "", "north: 1000 of grade 1", ""]
     expect lines.last() == "The overdue report has 980 more."
@@ -94,7 +95,8 @@ test "a run that's missed while the server is off is made when it starts" {
     kill()
     wait(until_six + 50h)
     start([])
-    expect lines_of_mail(since, "north") == ["Your crews have no overdue leaks on 2027-03-03."]
+    expect overdue_lines_of_mail(since, "north")
+      == ["Your crews have no overdue leaks on 2027-03-03."]
     expect consistently(20s, () => since.outgoing_calls("MAIL").size == 1)
   })
 }
@@ -246,7 +248,7 @@ test "no name or place that can be entered stops a mail" {
 
     since = checkpoint()
     move_clock(until_six)
-    expect lines_of_mail(since, "north").last()
+    expect overdue_lines_of_mail(since, "north").last()
       == "Leak 1, grade 1, due 2027-02-28: {name}, {place} (north)"
   })
 }

@@ -1,4 +1,4 @@
-// What a supervisor's morning mail says.
+// What a supervisor's morning mail says of their overdue leaks.
 import sql { Rows }
 import time { Date }
 import unicode
