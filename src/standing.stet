@@ -3,6 +3,7 @@ import json { Json }
 import sql { Row }
 import time { Date }
 import ./grades { Grade, GradeNumber }
+import ./intervals { Period }
 
 // `graded_on` is the latest day on which it was graded, and `deadline` is the last that's in time.
 pub type Standing {
@@ -112,4 +113,20 @@ pub fn Standing.next_recheck(self, scale: [Grade]) -> Date? {
   grade = scale.first_where(known => known.number == @grade)
     else panic("the database keeps each grade that a leak has")
   grade.recheck.map(period => period.after(@graded_on))
+}
+
+// Whatever a grade's `recheck` is changed to, it gives no leak another deadline.
+pub proof fn recheck_sets_no_deadline(
+  leak: Standing,
+  grade: Grade,
+  recheck: Period?,
+  day: Date,
+  previous: GradeNumber,
+) {
+  spec changed = Grade { ..grade, recheck }
+  claim Standing.found(changed, day) == Standing.found(grade, day)
+  claim if leak.regraded(changed, day, previous) succeeds
+      and leak.regraded(grade, day, previous) succeeds {
+    leak.regraded(changed, day, previous) == leak.regraded(grade, day, previous)
+  }
 }

@@ -16,6 +16,7 @@ import ./grades
 import ./leaks { Finding, LeakView }
 import ./schedule { Schedule }
 import ./segments { Segment }
+import ./standing { Standing }
 import ./visits { Rechecks }
 
 pub fn add_routes(edit router: access.Router) {
@@ -36,6 +37,8 @@ data Recorded is Json { survey: Flat<Survey>, leaks: List<LeakView>, rechecked: 
 
 fn record_survey(caller: Member, edit tx: Tx, id: Int, new: NewSurvey) -> Created<Recorded> {
   claim before Schedule.surveyed(_, day) { calendar.is_day_of_work(day, new.surveyed_on) }
+  claim before Standing.regraded(_, _, day, _) { Schedule.surveyed(_, day) returned _ }
+  claim if succeeds { visits.add_rechecks(rechecks: new.rechecks) returned _ }
   claim if succeeds {
     any grades.all returned scale {
       leaks.add_findings(findings: new.leaks, scale: scale) returned _
@@ -53,7 +56,7 @@ fn record_survey(caller: Member, edit tx: Tx, id: Int, new: NewSurvey) -> Create
   scale = grades.all(edit tx)
 
   // The rechecks come first, so that none can name a leak that this survey adds.
-  rechecked = visits.add_rechecks(caller, edit tx, survey, new.rechecks, scale)
+  rechecked = visits.add_rechecks(caller, edit tx, id, surveyed_on, new.rechecks, scale)
   found = leaks.add_findings(caller, edit tx, survey, new.leaks, scale)
   Created(Recorded {
     survey: Flat(survey),

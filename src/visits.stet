@@ -11,7 +11,6 @@ import ./fields { Paging }
 import ./grades { Grade, GradeNumber }
 import ./leaks { Leak, LeakView }
 import ./standing { Refusal, Standing }
-import ./surveys { Survey }
 
 pub fn add_routes(edit router: access.Router) {
   router.query("GET /leaks/:id/visits", list_visits)
@@ -64,24 +63,40 @@ pub data Recheck is Json { leak_id: Int, grade: GradeNumber }
 pub type Rechecks = List<Recheck>
   where Set.of(it.map(recheck => recheck.leak_id)).size == it.size, "can't name a leak twice"
 
-// Regrades each of these leaks on the survey's day, and returns them in the same order. Fails with
-// 404 for one that isn't on the survey's segment.
+// Regrades each of these leaks on a survey's day, and returns them in the same order. Fails with
+// 404 for one that isn't on its segment.
 pub fn add_rechecks(
   caller: Member,
   edit tx: Tx,
-  survey: Survey,
+  segment_id: Int,
+  day: Date,
   rechecks: [Recheck],
   scale: [Grade],
 ) -> List<Leak> {
-  on_segment = access.leaks(caller).where("segment_id = {survey.segment_id}")
+  // None is passed over, and each goes by its own grade.
+  claim if succeeds {
+    result.size == rechecks.size
+      and every i in 0..result.size { is_rechecked(rechecks[i], day, result[i]) }
+  }
+
+  on_segment = access.leaks(caller).where("segment_id = {segment_id}")
   var rechecked = List<Leak>()
-  for recheck in rechecks {
+  for at, recheck in rechecks {
+    invariant rechecked.size == at
+    invariant every i in 0..at { is_rechecked(rechecks[i], day, rechecked[i]) }
+
     grade = grades.pick(scale, recheck.grade)
     leak = error.found(tx.find<Leak>(on_segment, recheck.leak_id))
-    rechecked.push(record_regrade(caller, edit tx, leak, grade, survey.surveyed_on))
+    rechecked.push(record_regrade(caller, edit tx, leak, grade, day))
   }
 
   rechecked
+}
+
+spec fn is_rechecked(recheck: Recheck, day: Date, after: Leak) -> Bool {
+  any Standing.regraded(_, to, graded_on, _) returned standing {
+    to.number == recheck.grade and graded_on == day and standing == after.standing
+  } and was_saved(after.standing)
 }
 
 fn record_regrade(caller: Member, edit tx: Tx, leak: Leak, grade: Grade, day: Date) -> Leak {

@@ -6,6 +6,7 @@ import time { Date }
 import server/db
 import ./access { Leaks, Segments }
 import ./grades { GradeNumber }
+import ./standing { Standing }
 
 // A query has a kind as its rank, which orders the work of one day.
 pub table Kind | rank: Int {
@@ -50,6 +51,12 @@ pub fn Due.is_late(self, today: Date) -> Bool {
   claim result == (time.days_between(@due_on, today) >= 1)
 
   @due_on < today
+}
+
+// If the rule for overdue leaks ever changes and the plan's doesn't, this stops being proved.
+pub proof fn a_repair_is_late_when_its_leak_is_overdue(repair: Due, leak: Standing, today: Date) {
+  require leak.repaired_on is none, repair.due_on == leak.deadline
+  claim repair.is_late(today) == leak.is_overdue(today)
 }
 
 // All work on `segments` that's due on or before `through`. The database works out a recheck's day
