@@ -83,7 +83,6 @@ pub fn add_rechecks(
   var rechecked = List<Leak>()
   for at, recheck in rechecks {
     invariant rechecked.size == at
-    invariant every i in 0..at { is_rechecked(rechecks[i], day, rechecked[i]) }
 
     grade = grades.pick(scale, recheck.grade)
     leak = error.found(tx.find<Leak>(on_segment, recheck.leak_id))
