@@ -1,6 +1,7 @@
 #!/usr/bin/env python3
 """Records 60,000 overdue leaks through two copies of the built server, and reads the reports.
 
+It then reads their plan, while a survey rechecks 2,000 of them.
 A browser that signs in on one copy also reads them on the other, and signs out there.
 """
 import csv
@@ -13,6 +14,7 @@ import subprocess
 import time
 import urllib.request
 from concurrent.futures import ThreadPoolExecutor
+from datetime import date, timedelta
 
 TOKEN = "a token for this script alone"
 SEGMENTS, LEAKS_EACH = 30, 2000  # That many leaks nearly fill a request.
@@ -86,6 +88,46 @@ def check():
         assert list(csv.DictReader(io.StringIO(reply.read().decode("utf-8")))) == rows
 
 
+def check_plan():
+    daily = {"count": 1, "unit": "days"}
+    call("PUT", "/grades/3", {"interval": {"count": 180, "unit": "days"}, "recheck": daily})
+    with send("GET", "/reports/leaks.csv?text=exact") as reply:
+        leaks = [row for row in csv.DictReader(io.StringIO(reply.read().decode())) if not row["repaired_on"]]
+
+    # No two kinds of work are due on the same day here.
+    due = [(leak["deadline"], "repair", leak["grade"], int(leak["leak"])) for leak in leaks]
+    for leak in leaks:
+        if leak["grade"] == "3":
+            day = date.fromisoformat(leak["graded_on"]) + timedelta(days=1)
+            due.append((str(day), "recheck", "3", int(leak["leak"])))
+    expected = [(day, kind, str(id)) for day, kind, _, id in sorted(due)]
+    expected += [("2021-01-01", "survey", "")] * SEGMENTS
+
+    first = call("GET", "/plan")
+    second = call("GET", f"/plan?after={first['next']}", copy=1)
+    listed = [(item["due_on"], item["kind"], str(item["leak_id"])) for item in first["items"] + second["items"]]
+    assert listed == expected[:200]
+
+    # The page's last item is this segment's first survey. It's deleted while the page is on its way,
+    # and the rechecks that are made then move nothing in it.
+    unsurveyed = call("POST", "/segments", {"name": "Spare", "crew_id": 1, "interval": daily})["id"]
+    rechecks = [{"leak_id": int(leak["leak"]), "grade": 3} for leak in leaks if leak["segment"] == "Main 9"]
+    with send("GET", "/reports/plan") as reply:
+        assert reply.headers["transfer-encoding"] == "chunked"
+        page = reply.read(1000)
+        send("DELETE", f"/segments/{unsurveyed}", copy=1).close()
+        rechecked = call("POST", "/segments/10/surveys", {"rechecks": rechecks}, copy=1)["rechecked"]
+        page = (page + reply.read()).decode()
+    assert re.findall(r"<td>([-\d]{10})[^<]*</td><td>(\w+)</td>\s*<td>(\d*)", page) == expected
+    assert f"End of the plan: {len(expected):,} items." in page
+
+    deadlines = {int(leak["leak"]): leak["deadline"] for leak in leaks}
+    assert len(rechecks) == LEAKS_EACH
+    assert [(leak["id"], leak["deadline"]) for leak in rechecked] == [
+        (recheck["leak_id"], deadlines[recheck["leak_id"]]) for recheck in rechecks
+    ]
+
+
 def browse(method, path, copy, cookie="", form=None):
     connection = http.client.HTTPConnection("127.0.0.1", PORTS[copy], timeout=60)
     headers = {"accept": "text/html", "cookie": cookie, "content-type": "application/x-www-form-urlencoded"}
@@ -113,6 +155,7 @@ try:
     wait_until_up(0)
     wait_until_up(1)
     check()
+    check_plan()
     check_session()
 finally:
     for server in servers:
