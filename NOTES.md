@@ -37,7 +37,7 @@ None.
 - A surveyor who moves to another crew loses the old one's segments and leaks at once, even those that they recorded, and one with no crew reaches none.
 - No two segments, and no two crews, have the same name, and names are the same only if they're typed exactly alike. A name is one line of up to 100 characters, a location is one of up to 500, and a request is at most 64 KiB.
 - Segments, surveys, leaks and visits are numbered across all crews, so a gap in the ids shows a surveyor roughly how much others record.
-- A write that's sent again under its `Idempotency-Key` gets its first reply for 24 hours, even after a handover. After that it counts as a new write.
+- A write that's sent again under its `Idempotency-Key` gets its first reply for 24 hours, even after a handover. After that it counts as a new write. A reply of over 1 MiB, as a survey with hundreds of rechecks may have, isn't kept, so its repeat gets a 409 with the code `already_done`.
 - In the plan, an open leak's repair is due on its deadline, its recheck on its `next_recheck_on`, and a segment's survey on its next date, or today if it has never been surveyed. Work is late if it was due before today.
 - The plan runs through 14 days after today, unless `through` says otherwise. A `through` before today, or an unknown query field, gets 400, and the plan's page doesn't know `after` or `limit`. An empty option counts as left out, and a `crew_id` that the caller can't reach, or that names no crew, gives an empty plan.
 - The plan goes by day; then repairs, rechecks and surveys; then the worst grade; then the lowest id. Later pages never skip or repeat an item whose day and grade haven't changed. One whose day or grade has changed may be on two pages or on none.
