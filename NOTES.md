@@ -1,14 +1,14 @@
 # Notes
 
 ## Open questions
-None.
+- **What should become of the leaks and rechecks of a survey that's taken back?** The ticket doesn't say. Rule 4 keeps every leak on record, and undoing a recheck could give a leak more time, against rule 2. So the survey is taken back and they stay as they were entered, even on the wrong segment or day. Nothing can move such a leak, and if it's entered again the filing has it twice.
 
 ## Rules that must always hold
 1. A leak's deadline is the day that it was found, plus its grade's interval.
 2. A regrade moves the deadline only when severity rises. No regrade, however late it's entered, gives a leak more time or reopens a repaired one. One that's a rise when it's entered leaves the leak no longer than its new grade allows.
 3. A leak is in the overdue report exactly when its deadline has passed and it hasn't been repaired.
 4. Every leak lies on a segment that exists, and stays on record for the regulator.
-5. No surveyed segment goes without a next survey date, which is its interval after its latest survey.
+5. No surveyed segment goes without a next survey date, which is its interval after its latest survey that hasn't been taken back.
 6. Each morning, every crew's supervisor is mailed a summary of their own crews' overdue leaks.
 7. A surveyor sees and changes only the segments and leaks of their own crew.
 8. No request is acted on once its token has been revoked or replaced, even one that had begun to arrive.
@@ -17,6 +17,8 @@ None.
 11. The plan has every repair, recheck and survey that's due by its day, once each, and nothing else.
 12. No recheck, and no change to a grade's `recheck`, makes a leak's deadline later or takes it off the overdue report.
 13. A survey is saved with all of its rechecks, or not at all.
+14. Once a survey has been taken back, its segment is due just when it would be if that survey had never been entered.
+15. Only a supervisor or an admin can take a survey back.
 
 ## Other rules
 - A deadline is a day, and a leak is overdue from the midnight that ends it. An interval in months that lands past the end of a month ends on its last day.
@@ -31,13 +33,15 @@ None.
 - Each of a survey's `rechecks` is a regrade on the survey's day, and the reply's `rechecked` has those leaks in the order that they were named. Leaks that it doesn't name aren't rechecked.
 - A survey that names a leak twice gets 400. Otherwise the first recheck that's refused gives the status, which is 404 for a leak that wasn't already on that segment.
 - Visits are listed as they were entered. Each shows the grade that it found, and the deadline that its entry left. A repair shows the grade that the leak had when it was entered.
-- Nothing that's recorded can be undone, even a survey on the wrong segment. A leak that comes back, or was closed by mistake, is recorded as a new one.
-- A segment that has never been surveyed has no next date, and counts as due. Only such a segment can be deleted.
+- A survey that's taken back leaves its segment's list for good, and its id isn't used again. The segment's next date is then its present interval after the latest survey that's left, even if that date has passed. A survey that doesn't exist, isn't on that segment or is already taken back gets 404.
+- Taking a survey back changes no leak. Those that it found keep their segment, `survey_id`, day and deadline, and its rechecks stay as regrades.
+- A leak, a regrade or a repair can't be undone. A leak that comes back, or was closed by mistake, is recorded as a new one.
+- A segment with no surveys, or whose surveys have all been taken back, counts as never surveyed. It has no last or next date, and counts as due. Only such a segment can be deleted, and it gets 409 if it has a leak, even a repaired one.
 - Changing a segment's interval moves its next date. Giving it to another crew takes its surveys and leaks along, in the reports and the filing too.
 - A surveyor who moves to another crew loses the old one's segments and leaks at once, even those that they recorded, and one with no crew reaches none.
 - No two segments, and no two crews, have the same name, and names are the same only if they're typed exactly alike. A name is one line of up to 100 characters, a location is one of up to 500, and a request is at most 64 KiB.
 - Segments, surveys, leaks and visits are numbered across all crews, so a gap in the ids shows a surveyor roughly how much others record.
-- A write that's sent again under its `Idempotency-Key` gets its first reply for 24 hours, even after a handover. After that it counts as a new write. A reply of over 1 MiB, as a survey with hundreds of rechecks may have, isn't kept, so its repeat gets a 409 with the code `already_done`.
+- A write that's sent again under its `Idempotency-Key` gets its first reply for 24 hours, even after a handover, or after its survey was taken back. After that it counts as a new write. A reply of over 1 MiB, as a survey with hundreds of rechecks may have, isn't kept, so its repeat gets a 409 with the code `already_done`.
 - In the plan, an open leak's repair is due on its deadline, its recheck on its `next_recheck_on`, and a segment's survey on its next date, or today if it has never been surveyed. Work is late if it was due before today.
 - The plan runs through 14 days after today, unless `through` says otherwise. A `through` before today, or an unknown query field, gets 400, and the plan's page doesn't know `after` or `limit`. An empty option counts as left out, and a `crew_id` that the caller can't reach, or that names no crew, gives an empty plan.
 - The plan goes by day; then repairs, rechecks and surveys; then the worst grade; then the lowest id. Later pages never skip or repeat an item whose day and grade haven't changed. One whose day or grade has changed may be on two pages or on none.
