@@ -228,8 +228,10 @@ Surveys is tables.Shared {
   fixed = ["segment_id"]
 }
 
+// This leaves out those that have been taken back.
 pub fn surveys(caller: Member) -> Writable<Surveys, Everyone> {
-  Surveys.rows().where("segment_id in (select segment.id from {segments(caller)})")
+  Surveys.rows()
+    .where("not is_taken_back and segment_id in (select segment.id from {segments(caller)})")
 }
 
 // ## Leaks

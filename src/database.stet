@@ -320,5 +320,34 @@ pub Migrations is db.Schema {
           add constraint recheck_is_whole check ((recheck_count is null) = (recheck_unit is null))
         """,
     ).ignorable(),
+    // A survey that's taken back keeps its row, since its leaks refer to it. This isn't ignorable,
+    // since an older build would list it again.
+    db.step(
+      "add_survey_is_taken_back",
+      "alter table survey add column is_taken_back boolean not null default false",
+    ),
+    // These two replace the rules that counted every survey.
+    db_rules.always(
+      "surveyed_segment_has_next_date_2",
+      "segment",
+      """
+        next_survey_on is not null
+          or not exists (select 1 from survey where segment_id = segment.id and not is_taken_back)
+        """,
+    ).ignorable(),
+    db_rules.always(
+      "next_date_follows_latest_survey_2",
+      "segment",
+      """
+        last_surveyed_on is not distinct from
+            (select max(surveyed_on) from survey where segment_id = segment.id and not is_taken_back)
+          and next_survey_on is not distinct from case interval_unit
+            when 'days' then last_surveyed_on + interval_count
+            when 'months' then (last_surveyed_on + make_interval(months => interval_count))::date
+          end
+        """,
+    ).ignorable(),
+    db_rules.drop("surveyed_segment_has_next_date").ignorable(),
+    db_rules.drop("next_date_follows_latest_survey").ignorable(),
   ]
 }

@@ -155,6 +155,32 @@ test "the database takes a next survey date only if it's the interval after the 
   })
 }
 
+fn take_back_with_dates(survey_id: Sql, last: Sql, next: Sql) -> Sql {
+  """
+    with taken as (update survey set is_taken_back = true where id = {survey_id})
+    update segment set last_surveyed_on = {last}, next_survey_on = {next}
+    """
+}
+
+test "the database lets a survey be taken back only with the dates that the others give" {
+  with_mild_leak(() => {
+    rule = "next_date_follows_latest_survey"
+    expect admin().post("/segments/1/surveys", `{}`).int_at("id") == 2
+    expect is_refused_by(rule, "update survey set is_taken_back = true where id = 2")
+    expect is_refused_by(rule, take_back_with_dates("2", "'2027-01-10'", "'2028-03-01'"))
+    expect is_refused_by(
+      "surveyed_segment_has_next_date",
+      take_back_with_dates("2", "null", "null"),
+    )
+    expect is_accepted(take_back_with_dates("2", "'2027-01-10'", "'2028-01-10'"))
+    expect admin().get("/segments/1/surveys").int_at("items.size") == 1
+
+    expect is_refused_by(rule, "update survey set is_taken_back = true")
+    expect is_accepted(take_back_with_dates("1", "null", "null"))
+    expect not is_accepted("update survey set is_taken_back = false")
+  })
+}
+
 test "the database keeps a supervisor at the head of each crew" {
   with_mild_leak(() => {
     rule = "crew_is_led_by_a_supervisor"
