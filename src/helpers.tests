@@ -55,6 +55,13 @@ pub fn is_refused_by(rule: Str, statement: Sql) -> Bool {
   refusal.status == 500 and "{refusal}".contains(rule)
 }
 
+pub fn all_records() -> List<List<Text?>> {
+  test_db.rows("""
+    select s::text from segment s union all select s::text from survey s
+    union all select l::text from leak l union all select v::text from visit v order by 1
+    """)
+}
+
 pub fn with_token(name: Str, token: Str) -> TestClient {
   as_user(name).with_header("authorization", "Bearer {token}")
 }
@@ -186,6 +193,13 @@ pub fn gets_mail(since: scenarios.Checkpoint, name: Str, count: Int = 1) -> Bool
 pub fn lines_of_mail(since: scenarios.Checkpoint, name: Str) -> List<Text> {
   expect gets_mail(since, name)
   mails_to(since, name)[0].body.lines().map(line => copy line)
+}
+
+// In October, a scene begins at 04:00 in Chicago.
+pub fn mail_at_six(name: Str) -> List<Text> {
+  since = scenarios.checkpoint()
+  move_clock(2h)
+  lines_of_mail(since, name)
 }
 
 // The mail's first part, which is on the overdue leaks.

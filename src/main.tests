@@ -25,6 +25,8 @@ fn set_up_crew(name: Str) -> Customer {
   recheck = "\{\"leak_id\":{repaired - 1},\"grade\":2}"
   _ = surveyor.post("/segments/{segment}/surveys", "\{\"rechecks\":[{recheck}]}")
   _ = surveyor.post("/leaks/{repaired}/repair", `{"repaired_on":"2027-01-10"}`)
+  slip = surveyor.post("/segments/{segment}/surveys", `{}`).int_at("id")
+  _ = crew.supervisor.client.delete("/segments/{segment}/surveys/{slip}")
   _ = admin().patch("/accounts/{crew.surveyor.id}", "\{\"crew_id\":{crew.id}}")
   spare = add_person("{name}-spare", "surveyor", crew.id)
   Customer {
@@ -41,6 +43,7 @@ fn set_up_crew(name: Str) -> Customer {
       "PUT /grades/:number",
       "POST /segments",
       "PATCH DELETE /segments/:id",
+      "DELETE /segments/:id/surveys/:survey_id",
     ],
     refused: [
       (crew.supervisor.client, "/accounts/*"),

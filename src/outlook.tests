@@ -1,19 +1,12 @@
 import keys
 import server/scenarios { checkpoint, move_clock }
 import ./helpers {
-  admin, lines_of_mail, mails_to, new_crew, new_leak, new_segment, north_with_work, test_keys,
-  with_server_in_october,
+  admin, lines_of_mail, mail_at_six, mails_to, new_crew, new_leak, new_segment, north_with_work,
+  test_keys, with_server_in_october,
 }
 
 with scenarios
 with Keys, keys.KeyChecks = test_keys()
-
-// In October, a scene begins at 04:00 in Chicago.
-fn mail_at_six(name: Str) -> List<Text> {
-  since = checkpoint()
-  move_clock(2h)
-  lines_of_mail(since, name)
-}
 
 test "after the overdue leaks, the mail counts each crew's work and lists the coming repairs" {
   with_server_in_october(() => {

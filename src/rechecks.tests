@@ -6,7 +6,7 @@ import tasks
 import server/scenarios { becomes_true }
 import server/test_db
 import ./helpers {
-  admin, months, new_crew, new_leak, new_segment, north_with_work, plan_of, regrade_on,
+  admin, all_records, months, new_crew, new_leak, new_segment, north_with_work, plan_of, regrade_on,
   reported_ids, set_grade, test_keys, with_server_in_october,
 }
 
@@ -89,13 +89,6 @@ fn survey_of(ids: [Int], day: Str = "2026-10-01") -> Text {
 
 fn visit_counts() -> List<Int> {
   List.filled_by(4, i => admin().get("/leaks/{i + 1}/visits").int_at("items.size"))
-}
-
-fn all_records() -> List<List<Text?>> {
-  test_db.rows("""
-    select s::text from segment s union all select s::text from survey s
-    union all select l::text from leak l union all select v::text from visit v order by 1
-    """)
 }
 
 test "a survey regrades the leaks that it names, and no others" {

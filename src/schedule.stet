@@ -35,6 +35,14 @@ pub fn Schedule.surveyed(self, day: Date) -> Schedule {
   Schedule(@interval, max(day, @last_surveyed_on else day))
 }
 
+// For when a survey has been taken back. `latest` is the day of the latest one that's left, if any.
+pub fn Schedule.rewound(self, latest: Date?) -> Schedule {
+  claim result.interval == @interval and result.last_surveyed_on == latest
+  claim result.next_survey_on == latest.map(day => @interval.after(day))
+
+  Schedule(@interval, latest)
+}
+
 pub fn Schedule.with_interval(self, interval: Period) -> Schedule {
   claim result.interval == interval and result.last_surveyed_on == @last_surveyed_on
   claim if @last_surveyed_on is some(last) { result.next_survey_on == some(interval.after(last)) }

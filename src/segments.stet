@@ -82,3 +82,15 @@ pub fn mark_surveyed(caller: Member, edit tx: Tx, id: Int, day: Date) {
   before = error.found(tx.find<Segment>(segments, id))
   tx.save(segments, before, Segment { ..before, schedule: before.schedule.surveyed(day) })
 }
+
+// Sets the segment's dates by the surveys that it has left.
+pub fn rewind(by: Supervisor, edit tx: Tx, id: Int) {
+  segments = access.segments(by.caller)
+  before = error.found(tx.find<Segment>(segments, id))
+  latest = tx.one<Date>("""
+    select surveyed_on from {access.surveys(by.caller)}
+    where segment_id = {id} order by surveyed_on desc limit 1
+    """)
+
+  tx.save(segments, before, Segment { ..before, schedule: before.schedule.rewound(latest) })
+}

@@ -9,7 +9,7 @@ import server/db { Page, Tx }
 import server/http { Created }
 import server/row
 import server/verbs { Verbs }
-import ./access { Member }
+import ./access { Member, Supervisor }
 import ./calendar { Day }
 import ./fields { Paging }
 import ./grades
@@ -22,6 +22,7 @@ import ./visits { Rechecks }
 pub fn add_routes(edit router: access.Router) {
   router.query("GET /segments/:id/surveys", list_surveys)
   router.change("POST /segments/:id/surveys", record_survey)
+  router.change("DELETE /segments/:id/surveys/:survey_id", take_back_survey)
 }
 
 pub data Survey is Json, Row { id: Int, segment_id: Int, surveyed_on: Date, surveyed_by: Int }
@@ -63,4 +64,15 @@ fn record_survey(caller: Member, edit tx: Tx, id: Int, new: NewSurvey) -> Create
     leaks: found.map(leak => leak.view(scale, today)),
     rechecked: rechecked.map(leak => leak.view(scale, today)),
   })
+}
+
+// This is for one that was entered by mistake. The leaks that it found stay on record, and so do
+// its rechecks, since undoing one could give a leak more time.
+fn take_back_survey(by: Supervisor, edit tx: Tx, id: Int, survey_id: Int) {
+  tx.must_change("""
+    update {access.surveys(by.caller)} set is_taken_back = true
+    where segment_id = {id} and id = {survey_id}
+    """)
+
+  segments.rewind(by, edit tx, id)
 }

@@ -1,0 +1,140 @@
+// Taking back a survey that was entered by mistake.
+import json
+import keys
+import server/scenarios { TestClient, anonymous, kill, start }
+import ./helpers {
+  TestCrew, admin, all_records, mail_at_six, months, new_crew, new_segment, plan_of, plan_page_rows,
+  test_keys, with_server_in_october,
+}
+
+with scenarios
+with Keys, keys.KeyChecks = test_keys()
+
+const elm = 1
+const oak = 2
+
+// It's 2026-10-01, and neither of North's segments has been surveyed.
+fn with_north(scene: fn(TestCrew)) {
+  with_server_in_october(() => {
+    north = new_crew("North")
+    expect new_segment(north, "Elm") == elm and new_segment(north, "Oak") == oak
+    scene(north)
+  })
+}
+
+// Returns the survey's id.
+fn enter(crew: TestCrew, segment: Int, day: Str) -> Int {
+  body = json.object().put("surveyed_on", day).finish()
+  crew.surveyor.client.post("/segments/{segment}/surveys", body).int_at("id")
+}
+
+fn take_back(client: TestClient, segment: Int, survey: Int) -> Int {
+  client.delete("/segments/{segment}/surveys/{survey}").status()
+}
+
+fn items_at(path: Str) -> List<json.Tree> {
+  json.parse(admin().get(path).body).at("items").items().map(item => item.tree())
+}
+
+fn surveys_of(segment: Int) -> List<Text> {
+  items_at("/segments/{segment}/surveys")
+    .map(survey => "{survey.at("id").int()} on {survey.at("surveyed_on").text()}")
+}
+
+fn due_by(day: Str) -> List<Int> {
+  items_at("/segments?due_by={day}").map(segment => segment.at("id").int())
+}
+
+fn dates_of(segment: Int) -> Text {
+  shown = json.parse(admin().get("/segments/{segment}").body)
+  last = shown.at("schedule").at("last_surveyed_on").opt_text() else "none"
+  next = shown.at("schedule").at("next_survey_on").opt_text() else "none"
+  "last {last}, next {next}"
+}
+
+test "a survey on the wrong segment is taken back, and entered where it belongs" {
+  with_north(north => {
+    first = enter(north, elm, "2025-10-10")
+    slip = enter(north, elm, "2026-09-28")
+    expect dates_of(elm) == "last 2026-09-28, next 2027-09-28" and due_by("2026-10-10") == [oak]
+
+    expect take_back(north.supervisor.client, elm, slip) == 204
+    expect surveys_of(elm) == ["{first} on 2025-10-10"]
+    expect dates_of(elm) == "last 2025-10-10, next 2026-10-10"
+    expect due_by("2026-10-10") == [elm, oak] and due_by("2026-10-09") == [oak]
+    expect plan_of(admin()) == ["survey Oak on 2026-10-01", "survey Elm on 2026-10-10"]
+    expect plan_page_rows(admin().get("/reports/plan"))
+      == ["coming,2026-10-01,survey,,,North,Oak,", "coming,2026-10-10,survey,,,North,Elm,"]
+    expect mail_at_six("North")
+      .has("North: 0 late rechecks, 0 late surveys; coming: 0 repairs, 0 rechecks, 2 surveys")
+
+    expect enter(north, oak, "2026-09-28") > slip
+    expect plan_of(admin()) == ["survey Elm on 2026-10-10"]
+  })
+}
+
+test "the latest day that's left sets the next date, even if that has passed" {
+  with_north(north => {
+    ids = ["2026-09-01", "2024-09-01", "2025-09-01"].map(day => enter(north, elm, day))
+    expect take_back(north.supervisor.client, elm, ids[1]) == 204
+    expect dates_of(elm) == "last 2026-09-01, next 2027-09-01"
+
+    expect take_back(north.supervisor.client, elm, ids[0]) == 204
+    expect dates_of(elm) == "last 2025-09-01, next 2026-09-01"
+    expect plan_of(admin()) == ["survey Elm on 2026-09-01, late", "survey Oak on 2026-10-01"]
+  })
+}
+
+test "of two surveys on one day, the one that's left keeps its id and the next date" {
+  with_north(north => {
+    (first, second) = (enter(north, elm, "2026-09-28"), enter(north, elm, "2026-09-28"))
+    expect take_back(admin(), elm, first) == 204
+    expect surveys_of(elm) == ["{second} on 2026-09-28"]
+    expect dates_of(elm) == "last 2026-09-28, next 2027-09-28"
+  })
+}
+
+test "a segment whose only survey is taken back counts as never surveyed" {
+  with_north(north => {
+    expect take_back(north.supervisor.client, oak, enter(north, oak, "2026-09-28")) == 204
+    expect dates_of(oak) == "last none, next none" and surveys_of(oak).is_empty()
+    expect plan_of(admin()) == ["survey Elm on 2026-10-01", "survey Oak on 2026-10-01"]
+  })
+}
+
+test "the next date goes by the present interval, and outlasts a restart" {
+  with_north(north => {
+    (_, second) = (enter(north, elm, "2026-03-31"), enter(north, elm, "2026-09-28"))
+    faster = json.object().put("interval", months(6)).finish()
+    expect admin().patch("/segments/{elm}", faster).status() == 200
+    expect take_back(north.supervisor.client, elm, second) == 204
+    expect dates_of(elm) == "last 2026-03-31, next 2026-09-30"
+
+    kill()
+    start([])
+    expect dates_of(elm) == "last 2026-03-31, next 2026-09-30"
+  })
+}
+
+test "it takes a supervisor's token and the survey's own segment, and a refusal changes nothing" {
+  with_north(north => {
+    token = admin().post("/accounts/{north.supervisor.id}/token", "").text_at("token")
+    sue = helpers.with_token("sue", token)
+    cookie =
+      copy anonymous().post("/sign-in", "token={token}", :form).header("set-cookie").cut(';').0
+    browser = anonymous().with_header("cookie", cookie)
+    expect browser.get("/reports/plan").status() == 200
+
+    id = enter(north, elm, "2026-09-28")
+    before = all_records()
+    expect take_back(north.surveyor.client, elm, id) == 403
+    expect take_back(browser, elm, id) == 401 and take_back(anonymous(), elm, id) == 401
+    expect take_back(sue, oak, id) == 404 and take_back(sue, 99, id) == 404
+    expect take_back(sue, elm, 99) == 404 and take_back(sue, elm, Int.max_value()) == 404
+    expect all_records() == before and dates_of(elm) == "last 2026-09-28, next 2027-09-28"
+
+    expect take_back(sue, elm, id) == 204
+    after = all_records()
+    expect take_back(sue, elm, id) == 404 and all_records() == after
+  })
+}
