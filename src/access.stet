@@ -234,6 +234,10 @@ pub fn surveys(caller: Member) -> Writable<Surveys, Everyone> {
     .where("not is_taken_back and segment_id in (select segment.id from {segments(caller)})")
 }
 
+pub fn taken_back_surveys(_: Supervisor) -> Writable<Surveys, Everyone> {
+  Surveys.rows().where("is_taken_back")
+}
+
 // ## Leaks
 
 pub type Leaks {}

@@ -73,6 +73,13 @@ fn remove_segment(by: Supervisor, edit tx: Tx, id: Int) {
     fail error.conflict("a segment that has been surveyed stays on record", code: "surveyed")
   }
 
+  // A survey that's taken back leaves its leaks behind.
+  leak = tx.one<Int>("select id from {access.leaks(by.caller)} where segment_id = {id} limit 1")
+  if leak is not none {
+    fail error.conflict("a segment that has a leak stays on record", code: "has_leaks")
+  }
+
+  tx.execute("delete from {access.taken_back_surveys(by)} where segment_id = {id}")
   tx.delete(segments, segment)
 }
 

@@ -3,8 +3,8 @@ import json
 import keys
 import server/scenarios { TestClient, anonymous, kill, start }
 import ./helpers {
-  TestCrew, admin, all_records, mail_at_six, months, new_crew, new_segment, plan_of, plan_page_rows,
-  test_keys, with_server_in_october,
+  TestCrew, admin, all_records, mail_at_six, months, new_crew, new_leak, new_segment, plan_of,
+  plan_page_rows, reported_ids, test_keys, with_server_in_october,
 }
 
 with scenarios
@@ -94,11 +94,14 @@ test "of two surveys on one day, the one that's left keeps its id and the next d
   })
 }
 
-test "a segment whose only survey is taken back counts as never surveyed" {
+test "a segment whose only survey is taken back counts as never surveyed, and can be deleted" {
   with_north(north => {
     expect take_back(north.supervisor.client, oak, enter(north, oak, "2026-09-28")) == 204
     expect dates_of(oak) == "last none, next none" and surveys_of(oak).is_empty()
     expect plan_of(admin()) == ["survey Elm on 2026-10-01", "survey Oak on 2026-10-01"]
+
+    expect north.supervisor.client.delete("/segments/{oak}").status() == 204
+    expect plan_of(admin()) == ["survey Elm on 2026-10-01"]
   })
 }
 
@@ -136,5 +139,44 @@ test "it takes a supervisor's token and the survey's own segment, and a refusal 
     expect take_back(sue, elm, id) == 204
     after = all_records()
     expect take_back(sue, elm, id) == 404 and all_records() == after
+  })
+}
+
+// ## A survey's leaks and rechecks
+
+fn all_about_leaks() -> List<Text> {
+  ["/leaks", "/leaks/1/visits", "/reports/overdue", "/reports/leaks.csv"].map(
+    path => copy admin().get(path).body
+  )
+}
+
+test "the leaks that a survey found stay on record, and keep their segment from being deleted" {
+  with_north(north => {
+    (ann, sue) = (north.surveyor.client, north.supervisor.client)
+    survey = ann.get("/leaks/{new_leak(north, elm, 1, "2026-09-28")}").int_at("survey_id")
+    before = all_about_leaks()
+    expect take_back(sue, elm, survey) == 204
+    expect dates_of(elm) == "last none, next none" and surveys_of(elm).is_empty()
+    expect all_about_leaks() == before and reported_ids() == [1]
+    expect plan_of(ann)
+      == ["repair 1 on 2026-09-28, late", "survey Elm on 2026-10-01", "survey Oak on 2026-10-01"]
+    expect mail_at_six("North").has("Leak 1, grade 1, due 2026-09-28: Elm, No. 5 (North)")
+
+    if each(false, true) { expect ann.post("/leaks/1/repair", `{}`).status() == 200 }
+    records = all_records()
+    refusal = sue.delete("/segments/{elm}")
+    expect refusal.status() == 409 and refusal.contains("has_leaks") and all_records() == records
+  })
+}
+
+test "taking back a survey that made a leak overdue gives that leak no more time" {
+  with_north(north => {
+    _ = new_leak(north, elm, 3, "2026-01-10")
+    rise = `{"surveyed_on":"2026-09-28","rechecks":[{"leak_id":1,"grade":1}]}`
+    survey = north.surveyor.client.post("/segments/{elm}/surveys", rise).int_at("id")
+    before = all_about_leaks()
+    expect take_back(north.supervisor.client, elm, survey) == 204
+    expect dates_of(elm) == "last 2026-01-10, next 2027-01-10"
+    expect all_about_leaks() == before and reported_ids() == [1]
   })
 }
