@@ -16,7 +16,7 @@ with Keys, keys.KeyChecks = test_keys()
 // ## Actions
 
 // There are three crews, supervisors, surveyors and segments, and a visit is to one of the last
-// three leaks.
+// three leaks. One of the last three surveys may be taken back.
 type Which = Int where 0 <= it <= 2
 type Level = Int where 1 <= it <= 3
 type Few = Int where 0 <= it <= 4
@@ -39,9 +39,11 @@ type Worker = supervisor | surveyor(Which)
 // Each is a leak and the grade that a survey found it at.
 type Rechecks = List<(Which, Level)> where it.size <= 3
 
+// A survey is taken back `under` that segment, or else under its own.
 type Action =
   | survey(by: Worker, segment: Which, found: Level?, when: When)
   | recheck(by: Worker, segment: Which, rechecks: Rechecks, when: When)
+  | take_back(by: Worker, survey: Which, under: Which?)
   | regrade(by: Worker, leak: Which, grade: Level, when: When)
   | repair(by: Worker, leak: Which, when: When)
   | set_grade(grade: Level, count: Few, unit: Unit)
@@ -73,9 +75,11 @@ fn end_of(span: Interval, from: Date) -> Date {
   panic("each month has a first day")
 }
 
-data ModelSegment { id: Int, crew: Which, interval: Interval, surveys: List<Date> = [] }
+data ModelSurvey { id: Int, day: Date }
+data ModelSegment { id: Int, crew: Which, interval: Interval, surveys: List<ModelSurvey> = [] }
 
-fn ModelSegment.next_survey(self) -> Date? { @surveys.max().map(last => end_of(@interval, last)) }
+fn ModelSegment.last_survey(self) -> Date? { @surveys.map(survey => survey.day).max() }
+fn ModelSegment.next_survey(self) -> Date? { @last_survey().map(last => end_of(@interval, last)) }
 
 data ModelVisit { day: Date, grade: Level, due: Date }
 
@@ -102,7 +106,14 @@ data Model {
   supervisor_of_crew: List<Which> = [0, 1, 2],
   crew_of_surveyor: List<Which?> = [0, 1, 2],
   leaks: List<ModelLeak> = [],
+  entered: List<(Which, Int)> = [],  // Each survey's segment and id, even if it was taken back.
   mails_sent: Int = 0,
+}
+
+fn Model.add_survey(edit self, segment: Which, id: Int, day: Date) {
+  expect @entered.all(earlier => earlier.1 < id)
+  @entered.push((segment, id))
+  @segments[segment].surveys.push(ModelSurvey { id, day })
 }
 
 fn Model.reaches(self, by: Worker, segment: Which) -> Bool {
@@ -303,7 +314,7 @@ fn Model.act(edit self, action: Action) {
       expect reply.status() == @status_of_work(by, segment, day, 201)
       if reply.status() != 201 { return }
 
-      @segments[segment].surveys.push(day)
+      @add_survey(segment, reply.int_at("id"), day)
       grade = found else return
       (id, due) = (reply.int_at("leaks.0.id"), end_of(@allowed[grade - 1], day))
       @leaks.push(ModelLeak {
@@ -322,12 +333,20 @@ fn Model.act(edit self, action: Action) {
       })
 
       body = "\{\"surveyed_on\":\"{day}\",\"rechecks\":[{named.join(",")}]}"
-      status = @client(by).post("/segments/{@segments[segment].id}/surveys", body).status()
-      expect status == @status_of_rechecks(by, segment, rechecks, day)
-      if status != 201 { return }
+      reply = @client(by).post("/segments/{@segments[segment].id}/surveys", body)
+      expect reply.status() == @status_of_rechecks(by, segment, rechecks, day)
+      if reply.status() != 201 { return }
 
-      @segments[segment].surveys.push(day)
+      @add_survey(segment, reply.int_at("id"), day)
       for (which, grade) in rechecks { @regrade(newest - which, grade, day) }
+    }
+    :take_back(by, which, under) => {
+      (own, id) = @entered[@entered.size - 1 - which]
+      segment = under else own
+      is_listed = @segments[segment].surveys.any(survey => survey.id == id)
+      status = @client(by).delete("/segments/{@segments[segment].id}/surveys/{id}").status()
+      expect status == if by is :surveyor(_) { 403 } else if is_listed { 204 } else { 404 }
+      if status == 204 { @segments[segment].surveys.retain(survey => survey.id != id) }
     }
     :regrade(by, which, grade, when) => {
       (at, day) = (@leaks.size - 1 - which, plus_days(@today, -when.days_ago))
@@ -514,6 +533,16 @@ fn Model.check_next_surveys(self) {
   for i, segment in @segments {
     next = listed.at("items").item(i).at("schedule").at("next_survey_on").opt_text()
     expect next == segment.next_survey().map(day => "{day}")
+    last = listed.at("items").item(i).at("schedule").at("last_surveyed_on").opt_text()
+    expect last == segment.last_survey().map(day => "{day}")
+  }
+}
+
+fn Model.check_surveys(self) {
+  for segment in @segments {
+    (listed, kept) = (admin().get("/segments/{segment.id}/surveys"), segment.surveys.reversed())
+    expect column(listed, "id") == kept.map(survey => "{survey.id}")
+    expect column(listed, "surveyed_on") == kept.map(survey => "\"{survey.day}\"")
   }
 }
 
@@ -539,6 +568,7 @@ fn check_history(actions: [Action]) {
     }
 
     model.check_visits()
+    model.check_surveys()
   })
 }
 
@@ -563,6 +593,19 @@ test "the server agrees with a plain model when a leak's visits come in any orde
     :recheck(other, grade, when) => Action.recheck(:supervisor, 0, [(2, other), (0, grade)], when)
     :repair(when) => Action.repair(:supervisor, 0, when)
     :set_grade(grade, days) => Action.set_grade(grade, days, :days)
+  }))
+}
+
+// Likewise, these are all about one segment's surveys.
+type SurveyStep = enter(Level?, When) | take_back(Which) | set_interval(Few, Unit)
+type SurveySteps = List<SurveyStep> where it.size <= 12
+
+test "the server agrees with a plain model when surveys are taken back" (steps: SurveySteps) {
+  set_time_limit(5m)
+  check_history(steps.map(step => match step {
+    :enter(found, when) => Action.survey(:surveyor(0), 0, found, when)
+    :take_back(which) => Action.take_back(:supervisor, which, none)
+    :set_interval(count, unit) => Action.set_survey_interval(0, count, unit)
   }))
 }
 

@@ -1,7 +1,9 @@
 // Taking back a survey that was entered by mistake.
 import json
 import keys
-import server/scenarios { TestClient, anonymous, kill, start }
+import tasks
+import server/scenarios { TestClient, anonymous, becomes_true, kill, start }
+import server/test_db
 import ./helpers {
   TestCrew, admin, all_records, mail_at_six, months, new_crew, new_leak, new_segment, plan_of,
   plan_page_rows, reported_ids, test_keys, with_server_in_october,
@@ -178,5 +180,74 @@ test "taking back a survey that made a leak overdue gives that leak no more time
     expect take_back(north.supervisor.client, elm, survey) == 204
     expect dates_of(elm) == "last 2026-01-10, next 2027-01-10"
     expect all_about_leaks() == before and reported_ids() == [1]
+  })
+}
+
+// ## Races, repeats and failures
+
+test "surveys that are taken back and entered at once leave the date of those that remain" {
+  with_north(north => {
+    for day in ["2026-01-01", "2026-08-01", "2026-09-01"] { _ = enter(north, elm, day) }
+    (ann, sue) = (north.surveyor.client, north.supervisor.client)
+    calls = [
+      sue.new_request("DELETE", "/segments/{elm}/surveys/3", ""),
+      admin().new_request("DELETE", "/segments/{elm}/surveys/3", ""),
+      sue.new_request("DELETE", "/segments/{elm}/surveys/2", ""),
+      ann.new_request("POST", "/segments/{elm}/surveys", `{"surveyed_on":"2026-03-31"}`),
+      sue.new_request("PATCH", "/segments/{elm}", `{"interval":{"count":6,"unit":"months"}}`),
+    ]
+
+    statuses = simulate(only: [], () => tasks.map_index(5, i => calls[i].send().status()))
+    expect statuses[..2].sorted() == [204, 404] and statuses[2..] == [204, 201, 200]
+    expect dates_of(elm) == "last 2026-03-31, next 2026-09-30" and surveys_of(elm).size == 2
+  })
+}
+
+test "a segment isn't deleted with a leak that's found while its other survey is taken back" {
+  with_north(north => {
+    id = enter(north, oak, "2026-09-28")
+    (ann, sue) = (north.surveyor.client, north.supervisor.client)
+    finding = `{"leaks":[{"grade":1,"location":"x"}]}`
+    (found, deleted) = simulate(
+      only: [],
+      () => tasks.all(
+        () => ann.post("/segments/{oak}/surveys", finding).status(),
+        () => {
+          expect take_back(sue, oak, id) == 204
+          sue.delete("/segments/{oak}").status()
+        },
+      ),
+    )
+
+    expect (found, deleted) is (201, 409) | (404, 204)
+    expect admin().get("/leaks").int_at("items.size") == if found == 201 { 1 } else { 0 }
+  })
+}
+
+test "a survey that's sent again under its key stays taken back" {
+  with_north(north => {
+    ann = north.surveyor.client.with_header("idempotency-key", "k")
+    first = ann.post("/segments/{elm}/surveys", `{}`)
+    expect take_back(admin(), elm, first.int_at("id")) == 204
+    expect ann.post("/segments/{elm}/surveys", `{}`).body == first.body
+    expect dates_of(elm) == "last none, next none" and surveys_of(elm).is_empty()
+  })
+}
+
+test "whatever fails, a survey and its date are taken back together" {
+  set_time_limit(5m)
+  with_north(north => {
+    (_, slip) = (enter(north, elm, "2025-10-10"), enter(north, elm, "2026-09-28"))
+    sue = north.supervisor.client.with_header("idempotency-key", "k")
+    path = "/segments/{elm}/surveys/{slip}"
+    _ = simulate(() => sue.delete(path))
+    saved = test_db.rows("""
+      select is_taken_back::text, next_survey_on
+      from survey join segment on segment.id = segment_id where surveyed_on = '2026-09-28'
+      """)
+    expect saved[0].map(cell => cell else "").join(" ") is "false 2027-09-28" | "true 2026-10-10"
+
+    expect becomes_true(5m, () => sue.delete(path).end is :status(204))
+    expect dates_of(elm) == "last 2025-10-10, next 2026-10-10"
   })
 }
