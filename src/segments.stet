@@ -92,6 +92,13 @@ pub fn mark_surveyed(caller: Member, edit tx: Tx, id: Int, day: Date) {
 
 // Sets the segment's dates by the surveys that it has left.
 pub fn rewind(by: Supervisor, edit tx: Tx, id: Int) {
+  claim if succeeds {
+    any Tx.save<Segments, sql.Everyone, Segment>(_, _, was, now) returned _ {
+      now == Segment { ..was, schedule: now.schedule }
+        and any Tx.one<Date> returned day { now.schedule == was.schedule.rewound(day) }
+    }
+  }
+
   segments = access.segments(by.caller)
   before = error.found(tx.find<Segment>(segments, id))
   latest = tx.one<Date>("""

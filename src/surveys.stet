@@ -69,6 +69,9 @@ fn record_survey(caller: Member, edit tx: Tx, id: Int, new: NewSurvey) -> Create
 // This is for one that was entered by mistake. The leaks that it found stay on record, and so do
 // its rechecks, since undoing one could give a leak more time.
 fn take_back_survey(by: Supervisor, edit tx: Tx, id: Int, survey_id: Int) {
+  claim before segments.rewind(_, _, segment_id) { segment_id == id and Tx.must_change returned _ }
+  claim if succeeds { segments.rewind returned _ }
+
   tx.must_change("""
     update {access.surveys(by.caller)} set is_taken_back = true
     where segment_id = {id} and id = {survey_id}
