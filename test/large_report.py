@@ -1,7 +1,7 @@
 #!/usr/bin/env python3
 """Records 60,000 overdue leaks through two copies of the built server, and reads the reports.
 
-It then reads their plan, while a survey rechecks 2,000 of them.
+It then reads their plan, while a survey rechecks 2,000 of them, and takes that survey back.
 A browser that signs in on one copy also reads them on the other, and signs out there.
 """
 import csv
@@ -12,6 +12,7 @@ import os
 import re
 import subprocess
 import time
+import urllib.error
 import urllib.request
 from concurrent.futures import ThreadPoolExecutor
 from datetime import date, timedelta
@@ -128,6 +129,34 @@ def check_plan():
     ]
 
 
+def status_of(*args, **named):
+    try:
+        with send(*args, **named) as reply:
+            return reply.status
+    except urllib.error.HTTPError as refusal:
+        return refusal.code
+
+
+def exact_filing():
+    with send("GET", "/reports/leaks.csv?text=exact") as reply:
+        return reply.read()
+
+
+def check_taking_back():
+    # One of these surveys found 2,000 leaks, and the other rechecked them. Both copies take back each.
+    filing = exact_filing()
+    ids = [survey["id"] for survey in call("GET", "/segments/10/surveys")["items"]]
+    calls = [(f"/segments/10/surveys/{id}", copy) for id in ids for copy in range(2)]
+    with ThreadPoolExecutor(4) as pool:
+        statuses = list(pool.map(lambda sent: status_of("DELETE", sent[0], copy=sent[1]), calls))
+    assert sorted(statuses[:2]) == sorted(statuses[2:]) == [204, 404]
+
+    assert call("GET", "/segments/10/surveys")["items"] == []
+    assert call("GET", "/segments/10")["schedule"] == {"interval": {"count": 12, "unit": "months"}}
+    assert status_of("DELETE", "/segments/10") == 409
+    assert exact_filing() == filing
+
+
 def browse(method, path, copy, cookie="", form=None):
     connection = http.client.HTTPConnection("127.0.0.1", PORTS[copy], timeout=60)
     headers = {"accept": "text/html", "cookie": cookie, "content-type": "application/x-www-form-urlencoded"}
@@ -156,6 +185,7 @@ try:
     wait_until_up(1)
     check()
     check_plan()
+    check_taking_back()
     check_session()
 finally:
     for server in servers:
