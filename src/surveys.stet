@@ -69,13 +69,16 @@ fn record_survey(caller: Member, edit tx: Tx, id: Int, new: NewSurvey) -> Create
 // This is for one that was entered by mistake. The leaks that it found stay on record, and so do
 // its rechecks, since undoing one could give a leak more time.
 fn take_back_survey(by: Supervisor, edit tx: Tx, id: Int, survey_id: Int) {
-  claim before segments.rewind(_, _, segment_id) { segment_id == id and Tx.must_change returned _ }
+  claim before segments.rewind(_, _, segment_id) {
+    segment_id == id and Tx.execute_one<Survey> returned some(_)
+  }
+
   claim if succeeds { segments.rewind returned _ }
 
-  tx.must_change("""
+  _ = error.found(tx.execute_one<Survey>("""
     update {access.surveys(by.caller)} set is_taken_back = true
-    where segment_id = {id} and id = {survey_id}
-    """)
+    where segment_id = {id} and id = {survey_id} returning *
+    """))
 
   segments.rewind(by, edit tx, id)
 }
