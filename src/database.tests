@@ -236,6 +236,15 @@ test "rows from before the database checked dates are kept, and can still be cha
   })
 }
 
+test "a survey from before any could be taken back still counts, until it is" {
+  with_server_on(Migrations.steps[..15], [older_rows], () => {
+    expect admin().get("/segments/1/surveys").int_at("items.0.id") == 1
+    expect admin().delete("/segments/1/surveys/1").status() == 204
+    expect admin().get("/segments?due_by=1900-01-01").int_at("items.size") == 2
+    expect admin().get("/leaks/1").text_at("deadline") == "2027-08-31"
+  })
+}
+
 test "a token that the first admin was given moves to an account whose token can be revoked" {
   given: Sql = "update account set token_hash = sha256('an older token') where id = 1"
   with_server_on(Migrations.steps[..15], [given], () => {
