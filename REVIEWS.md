@@ -28,7 +28,7 @@ NOTES.md or README.md gives each of these rules. I tried each, and each could hu
 
 ### What else I tried, on the built server
 - 5,000 random writes against a model of my own, with late regrades, rechecks, surveys taken back and changed intervals. The leaks, the segments, the overdue report and the plan, in pages of several sizes, all agreed with it.
-- Bad dates, ids, fields and options, and 42 odd locations, which I read back from both CSVs and the overdue report. An empty `limit=` gets 400, unlike an empty `through=` or `crew_id=`.
+- Bad dates, ids, fields and options, and 40 odd but allowed locations, which I read back from both CSVs and the overdue report. An empty `limit=` gets 400, unlike an empty `through=` or `crew_id=`.
 - Strangers, another crew's surveyor, cookies, signing out from another site, and repeats under one `Idempotency-Key`.
 - Racing surveys, take-backs, interval changes and deletions, and `kill -9` among 8 writers who then retried. Nothing was lost or doubled.
 - Reports of 70,000 leaks or more, for 20 readers at once, for slow readers, and for one whose token was revoked part way.
