@@ -35,3 +35,33 @@ NOTES.md or README.md gives each of these rules. I tried each, and each could hu
 - The mail at a real 06:00, and after missed days through a TLS relay that refused, deferred or stalled on some addresses. The others got theirs at once, and the deferred and stalled ones came later.
 - 12 surveys at once, of 2,000 rechecks each. Three or four got a 500 from the library's CPU limit, and saved nothing. Six at once all passed, as did 12 of 1,000, so I don't count it as a bug.
 - Writes in plain SQL that break the database's rules for leaks, segments and crews. It refused them all. It does take a repair on a day that hasn't come, as README.md says.
+
+## 2027-01-07, a second review, of 40d319e
+
+### Bugs
+I found no new bug. The code is the same as in the review above, and its two bugs haven't been fixed.
+
+### For the owner to decide
+These are besides the seven above. NOTES.md or README.md gives each rule, apart from the last. I tried each with the grades above, on 2027-01-07. The worst come first.
+
+1. **Recording a leak again puts its segment's survey off.** NOTES.md says that a leak which was closed by mistake, or comes back, "is recorded as a new one", and only a survey can do that. Elm was surveyed on 2025-11-01, and has an overdue grade 2 leak and a late survey. A surveyor closes the leak by mistake, and records it again with no date. It's now due on 2027-02-06 and is off the overdue report. Elm's late survey leaves the plan until 2028-01-07, though nobody walked it. Recording it under 2025-11-01 gets both dates right, but neither page says to. Either way, the filing keeps the repair that never happened.
+2. **A slip in a grade's interval stays in its leaks.** Grade 2 is set to 30 months instead of 30 days, a leak of 2026-11-01 is entered, and the grade is put right. The leak was due on 2026-12-01, but keeps 2029-05-01 and isn't reported, even after a recheck. Only a rise can move that deadline.
+3. **Changing just a grade's interval ends its rechecks.** `PUT /grades/2` with only an `interval` gets 200, and every recheck of that grade leaves the plan, including a late one. README.md only calls `recheck` optional.
+4. **A leak that gets worse can be on no page of `GET /plan`.** With 120 leaks of grade 2, I read the first page, regraded the last leak to 1 for 2026-12-19, and read on. Neither its overdue repair nor its recheck was on any page. A fresh overdue report had it.
+5. **A morning's mail can reach nobody.** If the relay is down at 06:00 and the crew is handed over before it's back, neither supervisor is mailed that day. A full mailbox (552) or a mistyped address (550) ends that day's mail after one try, even if the address is then put right. Only the log tells of that.
+6. **An older build starts on the present database, and serves.** It only logs a line. That of e70233e listed a survey that had been taken back, and that of 0b1e827 put a supervisor's token in the cookie again. README.md warns against going back, but nothing stops a copy that was missed in an upgrade.
+7. **Signing out can leave a session open.** I signed in twice with one browser's cookies, and signed out. A copy of the first cookie still opened the reports.
+8. **A survey that's sent again after it was taken back gets 201, and isn't saved,** if it has the same `Idempotency-Key`. So a surveyor can be told that it's back on record when it isn't.
+9. **The filing rewrites past years.** Once a segment is renamed or handed over, a leak of 2025 is filed under the new name and crew, so the file no longer agrees with an earlier one.
+10. **Most routes ignore an option that they don't know,** though the plan refuses one. `/reports/leaks.csv?Text=exact` gives the spreadsheet form, and `?year=2020` gives every year. `/leaks?crew_id=2` lists other crews' leaks to an admin. A repair with `?repaired_on=2027-01-06` in its address is saved for today, for good.
+
+### What else I tried, on the built server
+- An upgrade from the first build (0b1e827) with its data. Three new copies started at once while the old one served, and both builds then took random writes. The filing was unchanged by the upgrade, an old `Idempotency-Key` got its first reply, and no write got a 500.
+- `pg_dump` and `pg_restore`. The filing and the plan came back the same, and the database still refused a wrong survey date.
+- 506,200 leaks on 20,000 segments, with fresh and stale statistics. The overdue report took under 4 s, the CSV under 3 s and the plan's page of a million items under 8 s, in 76 MB. Two copies sent 40 supervisors one mail each, whose totals added up to the report's.
+- Losing the database, `kill -9` and SIGTERM during a CSV download, over HTTP/1.1 and 1.0. The file was whole, or curl reported an error. With no database, the reports and the plan get 503 and then recover, but `/healthz` still says `ok`.
+- 40 surveyors writing at once, in a small database and a large one. Also a surveyor's 2,000 late rechecks, which took 10 s with the database 2 ms away.
+- A real midnight in Asia/Karachi. The leak, the report, the CSV, the plan and the check on future days all turned with it.
+- Mail through STARTTLS with a login, for 13 odd names and locations of 500 characters. After a refused login, greeting or sender, or a sending limit, it came within five minutes of the relay's recovery.
+- Signing in and out behind a proxy, with stale, doubled and odd cookies, after a session's end, and while a stranger guessed tokens.
+- Partial, null and clashing `PATCH`es, one `Idempotency-Key` across callers and routes, cursors from other lists, and README.md's example commands.
