@@ -119,6 +119,17 @@ pub fn with_server_in_october(scene: fn()) {
   })
 }
 
+// It's 2027-01-07, and every grade has a recheck.
+pub fn with_server_in_january(scene: fn()) {
+  with_server(() => {
+    move_clock(-24h * 53)
+    set_grade(1, 0, :days, recheck: Interval { count: 1, unit: :days })
+    set_grade(2, 30, :days, recheck: Interval { count: 7, unit: :days })
+    set_grade(3, 6, :months, recheck: months(1))
+    scene()
+  })
+}
+
 // Records a survey that finds one leak, and returns the leak's id.
 pub fn new_leak(crew: TestCrew, segment_id: Int, grade: Int, day: Str, at: Str = "No. 5") -> Int {
   finding = json.object().put("grade", grade).put("location", at).finish()

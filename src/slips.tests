@@ -1,0 +1,72 @@
+// README.md's steps for putting a slip right. When those change, change these with them.
+import json { Json }
+import keys
+import server/scenarios
+import ./helpers {
+  TestCrew, admin, new_crew, new_leak, new_segment, plan_of, reported_ids, test_keys,
+  with_server_in_january,
+}
+import ./leaks { Finding }
+import ./visits { Recheck }
+
+with scenarios
+with Keys, keys.KeyChecks = test_keys()
+
+const elm = 1
+
+fn with_north(scene: fn(TestCrew)) {
+  with_server_in_january(() => {
+    north = new_crew("North")
+    expect new_segment(north, "Elm") == elm
+    scene(north)
+  })
+}
+
+data Walk is Json { surveyed_on: Text, leaks: List<Finding> = [], rechecks: List<Recheck> = [] }
+
+fn enter(crew: TestCrew, segment: Int, walk: Walk) -> scenarios.Reply {
+  survey = crew.surveyor.client.post("/segments/{segment}/surveys", json.encode(walk))
+  expect survey.status() == 201
+  survey
+}
+
+fn take_back(crew: TestCrew, survey: scenarios.Reply) {
+  path = "/segments/{survey.int_at("segment_id")}/surveys/{survey.int_at("id")}"
+  expect crew.supervisor.client.delete(path).status() == 204
+}
+
+fn leak(id: Int) -> scenarios.Reply { admin().get("/leaks/{id}") }
+
+fn describe(id: Int) -> Text {
+  shown = leak(id)
+  "{shown.text_at("location")}, grade {shown.int_at("grade")}, due {shown.text_at("deadline")}"
+}
+
+fn reported() -> List<Text> { reported_ids().map(id => describe(id)) }
+
+fn next_survey(segment: Int) -> Text {
+  admin().get("/segments/{segment}").text_at("schedule.next_survey_on")
+}
+
+// ## A survey under the wrong day
+
+// `slip` is the reply to the mistaken entry of `walk`, which was a survey of Elm.
+fn put_survey_right(crew: TestCrew, slip: scenarios.Reply, walk: Walk) {
+  take_back(crew, slip)
+  _ = enter(crew, elm, Walk { surveyed_on: walk.surveyed_on })
+}
+
+test "once a survey's day is put right, its new and rechecked leaks are reported" {
+  with_north(north => {
+    first = new_leak(north, elm, 3, "2026-10-01")
+    walk = Walk {
+      surveyed_on: "2026-11-05",
+      leaks: [Finding { grade: 2, location: "No. 9" }],
+      rechecks: [Recheck { leak_id: first, grade: 2 }],
+    }
+
+    put_survey_right(north, enter(north, elm, Walk { ..walk, surveyed_on: "2027-01-05" }), walk)
+    expect reported() == ["No. 5, grade 2, due 2026-12-05", "No. 9, grade 2, due 2026-12-05"]
+    expect next_survey(elm) == "2027-11-05"
+  })
+}
