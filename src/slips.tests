@@ -3,7 +3,7 @@ import json { Json }
 import keys
 import server/scenarios
 import ./helpers {
-  TestCrew, admin, new_crew, new_leak, new_segment, plan_of, reported_ids, test_keys,
+  TestCrew, admin, new_crew, new_leak, new_segment, regrade_on, reported_ids, test_keys,
   with_server_in_january,
 }
 import ./leaks { Finding }
@@ -68,5 +68,78 @@ test "once a survey's day is put right, its new and rechecked leaks are reported
     put_survey_right(north, enter(north, elm, Walk { ..walk, surveyed_on: "2027-01-05" }), walk)
     expect reported() == ["No. 5, grade 2, due 2026-12-05", "No. 9, grade 2, due 2026-12-05"]
     expect next_survey(elm) == "2027-11-05"
+  })
+}
+
+type Level = Int where 1 <= it <= 3
+
+// On these days, each grade gives deadlines that have passed, and others that haven't.
+table When | day: Text {
+  june     | "2026-06-30"
+  october  | "2026-10-01"
+  november | "2026-11-05"
+  december | "2026-12-08"
+  tuesday  | "2027-01-05"
+  today    | "2027-01-07"
+}
+
+data Grading { grade: Level, when: When }
+
+fn is_reported(location: Str) -> Bool { reported().any(line => line.starts_with("{location},")) }
+
+// Of all the open records of the leak that's there.
+fn first_deadline(location: Str) -> Text? {
+  json.parse(admin().get("/leaks?open=true").body)
+    .at("items")
+    .items()
+    .filter(item => item.at("location").text() == location)
+    .map(item => item.at("deadline").text())
+    .min()
+}
+
+// Oak has the same leaks and the same survey as Elm, but no slip.
+test "a survey that's put right hides no leak that would have been reported" (
+  old_grade: Level,
+  recheck: Level,
+  new_grade: Level,
+  right: When,
+  wrong: When,
+  was_on_ash: Bool,
+  since: Grading?,
+) {
+  set_time_limit(5m)
+  with_north(north => {
+    (oak, ash) = (new_segment(north, "Oak"), new_segment(north, "Ash"))
+    walks = [elm, oak].map(segment => {
+      leak_id = new_leak(north, segment, old_grade, "2026-06-30", at: "old on {segment}")
+      Walk {
+        surveyed_on: right.day,
+        leaks: [Finding { grade: new_grade, location: "new on {segment}" }],
+        rechecks: [Recheck { leak_id, grade: recheck }],
+      }
+    })
+
+    _ = enter(north, oak, walks[1])
+    misdated = Walk { ..walks[0], surveyed_on: wrong.day }
+    slip = if was_on_ash {
+      enter(north, ash, Walk { ..misdated, rechecks: [] })
+    } else {
+      enter(north, elm, misdated)
+    }
+
+    if since is some(visit) {
+      for walk in walks {
+        expect regrade_on(visit.when.day, walk.rechecks[0].leak_id, visit.grade).status() == 200
+      }
+    }
+
+    put_survey_right(north, slip, walks[0])
+    for which in ["old", "new"] {
+      (mended, twin) = ("{which} on {elm}", "{which} on {oak}")
+      expect is_reported(mended) or not is_reported(twin)
+      expect (first_deadline(mended), first_deadline(twin)) is (some(got), some(due)) and got <= due
+    }
+
+    expect next_survey(elm) == next_survey(oak)
   })
 }
