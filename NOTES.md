@@ -1,7 +1,7 @@
 # Notes
 
 ## Open questions
-- **What should become of the leaks and rechecks of a survey that's taken back?** The ticket doesn't say. Rule 4 keeps every leak on record, and undoing a recheck could give a leak more time, against rule 2. So the survey is taken back and they stay as they were entered, even on the wrong segment or day. Nothing can move such a leak, and if it's entered again the filing has it twice.
+None.
 
 ## Rules that must always hold
 1. A leak's deadline is the day that it was found, plus its grade's interval.

@@ -48,26 +48,66 @@ fn next_survey(segment: Int) -> Text {
   admin().get("/segments/{segment}").text_at("schedule.next_survey_on")
 }
 
+fn is_open(id: Int) -> Bool { not leak(id).contains("repaired_on") }
+
+fn copy_regrades(from: Int, to: Int) {
+  for visit in json.parse(admin().get("/leaks/{from}/visits").body).at("items").items() {
+    if visit.at("outcome").text() != "regraded" { continue }
+    expect regrade_on(visit.at("visited_on").text(), to, visit.at("grade").int()).status() == 200
+  }
+}
+
 // ## A survey under the wrong day
 
 // `slip` is the reply to the mistaken entry of `walk`, which was a survey of Elm.
 fn put_survey_right(crew: TestCrew, slip: scenarios.Reply, walk: Walk) {
   take_back(crew, slip)
-  _ = enter(crew, elm, Walk { surveyed_on: walk.surveyed_on })
+  was_only_early =
+    slip.int_at("segment_id") == elm and slip.text_at("surveyed_on") < walk.surveyed_on
+  found = List
+    .filled_by(walk.leaks.size, i => (slip.int_at("leaks.{i}.id"), walk.leaks[i]))
+    .filter(((id, _)) => is_open(id) and not was_only_early)
+  again = enter(crew, elm, Walk {
+    surveyed_on: walk.surveyed_on,
+    leaks: found.map(((_, finding)) => finding),
+    rechecks: walk.rechecks.filter(recheck => is_open(recheck.leak_id)),
+  })
+
+  for i, (id, _) in found { copy_regrades(id, again.int_at("leaks.{i}.id")) }
+}
+
+// It rechecks leak 1, which was found in October with grade 3.
+const november_walk = Walk {
+  surveyed_on: "2026-11-05",
+  leaks: [Finding { grade: 2, location: "No. 9" }],
+  rechecks: [Recheck { leak_id: 1, grade: 2 }],
+}
+
+fn enter_two_months_late(crew: TestCrew) -> scenarios.Reply {
+  expect new_leak(crew, elm, 3, "2026-10-01") == 1
+  enter(crew, elm, Walk { ..november_walk, surveyed_on: "2027-01-05" })
 }
 
 test "once a survey's day is put right, its new and rechecked leaks are reported" {
   with_north(north => {
-    first = new_leak(north, elm, 3, "2026-10-01")
-    walk = Walk {
-      surveyed_on: "2026-11-05",
-      leaks: [Finding { grade: 2, location: "No. 9" }],
-      rechecks: [Recheck { leak_id: first, grade: 2 }],
-    }
-
-    put_survey_right(north, enter(north, elm, Walk { ..walk, surveyed_on: "2027-01-05" }), walk)
+    put_survey_right(north, enter_two_months_late(north), november_walk)
     expect reported() == ["No. 5, grade 2, due 2026-12-05", "No. 9, grade 2, due 2026-12-05"]
     expect next_survey(elm) == "2027-11-05"
+
+    // These are the limits that README.md gives.
+    expect leak(1).text_at("next_recheck_on") == "2027-01-12"
+    expect admin().post("/leaks/1/repair", `{"repaired_on":"2027-01-04"}`).status() == 409
+    expect is_open(2) and describe(2) == "No. 9, grade 2, due 2027-02-04"
+  })
+}
+
+test "a survey is put right after one of its leaks was repaired, and the other got worse" {
+  with_north(north => {
+    slip = enter_two_months_late(north)
+    expect admin().post("/leaks/1/repair", `{}`).status() == 200
+    expect regrade_on("2027-01-07", 2, 1).status() == 200
+    put_survey_right(north, slip, november_walk)
+    expect reported() == ["No. 9, grade 1, due 2026-12-05"]
   })
 }
 
