@@ -3,7 +3,7 @@ import json { Json }
 import keys
 import server/scenarios
 import ./helpers {
-  TestCrew, admin, new_crew, new_leak, new_segment, regrade_on, reported_ids, test_keys,
+  TestCrew, admin, new_crew, new_leak, new_segment, plan_of, regrade_on, reported_ids, test_keys,
   with_server_in_january,
 }
 import ./leaks { Finding }
@@ -181,5 +181,42 @@ test "a survey that's put right hides no leak that would have been reported" (
     }
 
     expect next_survey(elm) == next_survey(oak)
+  })
+}
+
+// ## A leak that was closed by mistake, or has come back
+
+// These two return the id of the leak's new record.
+fn record_outside_a_survey(crew: TestCrew, finding: Finding, day: Str) -> Int {
+  enter(crew, elm, Walk { surveyed_on: day, leaks: [finding] }).int_at("leaks.0.id")
+}
+
+fn reopen(crew: TestCrew, id: Int) -> Int {
+  closed = leak(id)
+  finding = json.decode<Finding>(closed.body)
+  record_outside_a_survey(crew, finding, "2027-01-07")
+}
+
+const elm_is_late: Text = "survey Elm on 2026-11-01, late"
+
+test "a leak that was closed by mistake gets its deadline back, and its segment stays late" {
+  with_north(north => {
+    id = new_leak(north, elm, 3, "2025-11-01")
+    expect regrade_on("2026-01-10", id, 2).status() == 200
+    expect north.surveyor.client.post("/leaks/{id}/repair", `{}`).status() == 200
+
+    _ = reopen(north, id)
+    expect reported() == ["No. 5, grade 2, due 2026-02-09"] and plan_of(admin()).has(elm_is_late)
+  })
+}
+
+test "a leak that has come back is due from the day that it was seen, and its segment stays late" {
+  with_north(north => {
+    id = new_leak(north, elm, 3, "2025-11-01")
+    expect admin().post("/leaks/{id}/repair", `{"repaired_on":"2025-12-01"}`).status() == 200
+
+    again = record_outside_a_survey(north, Finding { grade: 2, location: "No. 5" }, "2027-01-04")
+    expect is_open(again) and describe(again) == "No. 5, grade 2, due 2027-02-03"
+    expect next_survey(elm) == "2026-11-01" and plan_of(admin()).has(elm_is_late)
   })
 }
