@@ -220,3 +220,46 @@ test "a leak that has come back is due from the day that it was seen, and its se
     expect next_survey(elm) == "2026-11-01" and plan_of(admin()).has(elm_is_late)
   })
 }
+
+type Gradings = List<Grading> where it.size <= 5
+
+// Elm's dates and its list of surveys.
+fn all_about_elm() -> List<Text> {
+  ["/segments/{elm}", "/segments/{elm}/surveys"].map(path => copy admin().get(path).body)
+}
+
+// All that's shown of a leak, apart from its own id and its survey's.
+fn state_of(id: Int) -> List<Text> {
+  ["location", "found_on", "found_grade", "graded_on", "grade", "deadline", "next_recheck_on"].map(
+    field => leak(id).json_at(field)
+  )
+}
+
+test "recording a leak again brings back what it had, and changes nothing about its segment" (
+  found: Grading,
+  regrades: Gradings,
+  other_survey: When?,
+  was_taken_back: Bool,
+  seen_again: Grading,
+) {
+  set_time_limit(5m)
+  with_north(north => {
+    finding = Finding { grade: found.grade, location: "No. 5" }
+    survey = enter(north, elm, Walk { surveyed_on: found.when.day, leaks: [finding] })
+    if was_taken_back { take_back(north, survey) }
+    if other_survey is some(when) { _ = enter(north, elm, Walk { surveyed_on: when.day }) }
+    for visit in regrades {
+      expect regrade_on(visit.when.day, 1, visit.grade).status()
+        == if visit.when.day < found.when.day { 409 } else { 200 }
+    }
+
+    (state, report, segment) = (state_of(1), reported(), all_about_elm())
+    expect admin().post("/leaks/1/repair", `{}`).status() == 200
+    expect state_of(reopen(north, 1)) == state and reported() == report
+    expect all_about_elm() == segment
+
+    come_back = Finding { ..finding, grade: seen_again.grade }
+    id = record_outside_a_survey(north, come_back, seen_again.when.day)
+    expect leak(id).text_at("found_on") == seen_again.when.day and all_about_elm() == segment
+  })
+}
