@@ -35,7 +35,7 @@ None.
 - Visits are listed as they were entered. Each shows the grade that it found, and the deadline that its entry left. A repair shows the grade that the leak had when it was entered.
 - A survey that's taken back leaves its segment's list for good, and its id isn't used again. The segment's next date is then its present interval after the latest survey that's left, even if that date has passed. A survey that doesn't exist, isn't on that segment or is already taken back gets 404.
 - Taking a survey back changes no leak. Those that it found keep their segment, `survey_id`, day and deadline, and its rechecks stay as regrades.
-- A leak, a regrade or a repair can't be undone. A leak that comes back, or was closed by mistake, is recorded as a new one.
+- A leak, a regrade or a repair can't be undone. A leak that comes back, or was closed by mistake, is recorded as a new one, by a survey that's then taken back. README.md has the steps.
 - A segment with no surveys, or whose surveys have all been taken back, counts as never surveyed. It has no last or next date, and counts as due. Only such a segment can be deleted, and it gets 409 if it has a leak, even a repaired one.
 - Changing a segment's interval moves its next date. Giving it to another crew takes its surveys and leaks along, in the reports and the filing too.
 - A surveyor who moves to another crew loses the old one's segments and leaks at once, even those that they recorded, and one with no crew reaches none.

@@ -3,8 +3,8 @@ import json { Json }
 import keys
 import server/scenarios
 import ./helpers {
-  TestCrew, admin, new_crew, new_leak, new_segment, plan_of, regrade_on, reported_ids, test_keys,
-  with_server_in_january,
+  TestCrew, admin, new_crew, new_leak, new_segment, plan_of, regrade_on, reported_ids, set_grade,
+  test_keys, with_server_in_january,
 }
 import ./leaks { Finding }
 import ./visits { Recheck }
@@ -188,13 +188,17 @@ test "a survey that's put right hides no leak that would have been reported" (
 
 // These two return the id of the leak's new record.
 fn record_outside_a_survey(crew: TestCrew, finding: Finding, day: Str) -> Int {
-  enter(crew, elm, Walk { surveyed_on: day, leaks: [finding] }).int_at("leaks.0.id")
+  survey = enter(crew, elm, Walk { surveyed_on: day, leaks: [finding] })
+  take_back(crew, survey)
+  survey.int_at("leaks.0.id")
 }
 
 fn reopen(crew: TestCrew, id: Int) -> Int {
   closed = leak(id)
-  finding = json.decode<Finding>(closed.body)
-  record_outside_a_survey(crew, finding, "2027-01-07")
+  finding = Finding { grade: closed.int_at("found_grade"), location: closed.text_at("location") }
+  again = record_outside_a_survey(crew, finding, closed.text_at("found_on"))
+  copy_regrades(id, again)
+  again
 }
 
 const elm_is_late: Text = "survey Elm on 2026-11-01, late"
@@ -207,6 +211,20 @@ test "a leak that was closed by mistake gets its deadline back, and its segment 
 
     _ = reopen(north, id)
     expect reported() == ["No. 5, grade 2, due 2026-02-09"] and plan_of(admin()).has(elm_is_late)
+  })
+}
+
+test "a leak whose grade's interval has changed gets its deadline back under the old interval" {
+  with_north(north => {
+    id = new_leak(north, elm, 3, "2025-11-01")
+    expect admin().post("/leaks/{id}/repair", `{}`).status() == 200
+    set_grade(3, 24, :months)
+    expect describe(reopen(north, id)) == "No. 5, grade 3, due 2027-11-01"
+
+    set_grade(3, 6, :months)
+    _ = reopen(north, id)
+    set_grade(3, 24, :months)
+    expect reported() == ["No. 5, grade 3, due 2026-05-01"]
   })
 }
 
