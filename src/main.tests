@@ -127,14 +127,14 @@ const public_paths: List<Text> = ["/sign-in", "/healthz"]
 // it, and before it has the rest of the request.
 test "no route acts on a token that has ended, even for a request that had begun" {
   with_server(() => {
-    ending = each("DELETE", "POST")
+    (ending, query) = (each("DELETE", "POST"), each("", "?unknown=1"))
     _ = set_up_crew("north")
     routes = served_routes().filter(((_, pattern)) => not public_paths.has(pattern))
     unguarded = routes.filter(((method, pattern)) => {
       al = add_person("al", "admin")
       path = fill_in_path(pattern, ["1"])[0]
       (reply, _) = tasks.all(
-        () => al.client.with_slow_body(1s).call(method, path, `{}`),
+        () => al.client.with_slow_body(1s).call(method, "{path}{query}", `{}`),
         () => {
           wait(200ms)
           expect admin().call(ending, "/accounts/{al.id}/token", "").status() is 201 | 204
