@@ -19,6 +19,7 @@ None.
 13. A survey is saved with all of its rechecks, or not at all.
 14. Once a survey has been taken back, its segment is due just when it would be if that survey had never been entered.
 15. Only a supervisor or an admin can take a survey back.
+16. Apart from `/healthz`, `/sign-in` and `/sign-out`, no request with a query option that its route doesn't know is ever carried out.
 
 ## Other rules
 - A deadline is a day, and a leak is overdue from the midnight that ends it. An interval in months that lands past the end of a month ends on its last day.
@@ -41,9 +42,10 @@ None.
 - A surveyor who moves to another crew loses the old one's segments and leaks at once, even those that they recorded, and one with no crew reaches none.
 - No two segments, and no two crews, have the same name, and names are the same only if they're typed exactly alike. A name is one line of up to 100 characters, a location is one of up to 500, and a request is at most 64 KiB.
 - Segments, surveys, leaks and visits are numbered across all crews, so a gap in the ids shows a surveyor roughly how much others record.
+- A request with unknown options gets a 400 that names the first, even if it's empty or the request is a repeat under its `Idempotency-Key`. A 401, a 403 or a 303 to sign in comes before that.
 - A write that's sent again under its `Idempotency-Key` gets its first reply for 24 hours, even after a handover, or after its survey was taken back. After that it counts as a new write. A reply of over 1 MiB, as a survey with hundreds of rechecks may have, isn't kept, so its repeat gets a 409 with the code `already_done`.
 - In the plan, an open leak's repair is due on its deadline, its recheck on its `next_recheck_on`, and a segment's survey on its next date, or today if it has never been surveyed. Work is late if it was due before today.
-- The plan runs through 14 days after today, unless `through` says otherwise. A `through` before today, or an unknown query field, gets 400, and the plan's page doesn't know `after` or `limit`. An empty option counts as left out, and a `crew_id` that the caller can't reach, or that names no crew, gives an empty plan.
+- The plan runs through 14 days after today, unless `through` says otherwise. A `through` before today gets 400, and the plan's page doesn't know `after` or `limit`. An empty option counts as left out, and a `crew_id` that the caller can't reach, or that names no crew, gives an empty plan.
 - The plan goes by day; then repairs, rechecks and surveys; then the worst grade; then the lowest id. Later pages never skip or repeat an item whose day and grade haven't changed. One whose day or grade has changed may be on two pages or on none.
 - A report lists the leaks that belonged in it when it was asked for. One that's regraded or repaired while it's being sent keeps its place, and may show its newer details.
 - The plan's page lists the work that was due when it was asked for, with its days and grades as they were then. It may show a newer name or crew, and leaves out a segment that's deleted while it's being sent.

@@ -12,6 +12,7 @@ import server/http { SignedIn, Staff }
 import server/row_ids
 import server/tables
 import server/verbs
+import ./options
 
 // ## Callers
 
@@ -33,12 +34,14 @@ pub check Member { pub readonly account_id: Int, role: Int }
 pub check Supervisor { pub readonly caller: Member }
 pub check Admin { caller: Member }
 
+pub data Asking { request: http.Request }
+
 pub Member is verbs.Caller<Bearer> {
   checks = ["current token"]
 
   // sign_in ran when the request's headers came, and its token or session may have ended since.
   // This runs once the whole request has come, and for a change, in its own transaction.
-  fn admit(take by: SignedIn<Bearer>, _: (), edit tx: Tx) -> Member {
+  fn admit(take by: SignedIn<Bearer>, asking: Asking, edit tx: Tx) -> Member {
     match by.id.credential {
       :admin_token => {}
       :token(hash) => {
@@ -51,6 +54,9 @@ pub Member is verbs.Caller<Bearer> {
       }
     }
 
+    // Every route comes through here, apart from /healthz and those that sign in and out. It's
+    // last, so that a caller who isn't let in is told that instead.
+    options.refuse_unknown(asking.request)
     Member { account_id: by.id.account_id, role: by.role }
   }
 }
@@ -59,16 +65,16 @@ pub Supervisor is verbs.Caller<Bearer> {
   checks = ["current token"]
   role = Int(Role.supervisor)
 
-  fn admit(take by: SignedIn<Bearer>, _: (), edit tx: Tx) -> Supervisor {
-    Supervisor { caller: Member.admit(by, (), edit tx) }
+  fn admit(take by: SignedIn<Bearer>, asking: Asking, edit tx: Tx) -> Supervisor {
+    Supervisor { caller: Member.admit(by, asking, edit tx) }
   }
 }
 
 pub Admin is verbs.Caller<Bearer> {
   checks = ["current token"]
 
-  fn admit(take by: Staff<Bearer>, _: (), edit tx: Tx) -> Admin {
-    Admin { caller: Member.admit(http.caller_of_staff(by), (), edit tx) }
+  fn admit(take by: Staff<Bearer>, asking: Asking, edit tx: Tx) -> Admin {
+    Admin { caller: Member.admit(http.caller_of_staff(by), asking, edit tx) }
   }
 }
 

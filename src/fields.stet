@@ -1,8 +1,6 @@
 // The kinds of value that several routes read from a request.
 import error
 import unicode
-import url
-import server/http
 import server/owned
 
 // A list's `after` and `limit`, from the query string.
@@ -14,13 +12,6 @@ pub type Location = Text where is_line(it, 500), "must be one line of 1 to 500 c
 // A 400 about one field of the body or the query.
 pub fn invalid(field: Str, take reason: error.Sentence) -> error.Error {
   error.with_field(error.bad_request(reason), field)
-}
-
-// Fails with 400 if the query has any other field. The library would ignore it.
-pub fn check_query(request: http.Request, known: [Str]) {
-  for param in url.parse_query(request.target().cut('?').1 else "") {
-    if not known.has(param.name) { fail invalid(param.name, "there's no such option") }
-  }
 }
 
 // Names and places are shown a line each in mail, where a line break could forge another entry.

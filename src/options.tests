@@ -21,8 +21,9 @@ fn with_a_leak(scene: fn(TestCrew)) {
   })
 }
 
+// The refusal of `?=1` has no field, since that option has no name.
 fn is_refused_for(option: Str, reply: scenarios.Reply) -> Bool {
-  reply.status() == 400 and json.parse(reply.body).at("field").opt_text() == some(option)
+  reply.status() == 400 and (json.parse(reply.body).at("field").opt_text() else "") == option
 }
 
 test "work whose day is in the address is refused, and not saved for today" {

@@ -63,16 +63,9 @@ fn ItemView.of(item: Item, today: Date) -> ItemView {
 
 // A page goes on from the last item's place in the order, and not from a count of items. So work
 // that's recorded between two pages moves no other item.
-fn list_plan(
-  caller: Member,
-  edit tx: Tx,
-  request: http.Request,
-  options: Options,
-  paging: Paging,
-) -> Page<ItemView> {
+fn list_plan(caller: Member, edit tx: Tx, options: Options, paging: Paging) -> Page<ItemView> {
   claim before ItemView.of(_, day) { calendar.today returned day }
 
-  fields.check_query(request, ["through", "crew_id", "after", "limit"])
   today = calendar.today()
   page = tx.page<Due>(options.due(caller, today), work.in_order(), paging.page())
   (leaks, segments) = (access.leaks(caller).read_only(), access.segments(caller).read_only())

@@ -10,17 +10,15 @@ import server/verbs { Verbs }
 import ./access { Supervisor }
 import ./browser { head, sign_out_button }
 import ./calendar
-import ./fields
 import ./listing
 import ./plan { Options }
 import ./work { Item }
 
 pub fn add_routes(edit router: access.Router) { router.stream("GET /reports/plan", send_plan) }
 
-fn send_plan(by: Supervisor, edit out: http.Stream, request: http.Request, options: Options) {
+fn send_plan(by: Supervisor, edit out: http.Stream, options: Options) {
   claim before table_row(_, day) { calendar.today returned day }
 
-  fields.check_query(request, ["through", "crew_id"])
   today = calendar.today()
   through = options.horizon(today)
 
