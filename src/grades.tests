@@ -1,6 +1,9 @@
 import keys
 import server/scenarios
-import ./helpers { add_person, admin, is_accepted, set_grade, test_keys, with_server }
+import ./helpers {
+  add_person, admin, is_accepted, new_crew, new_leak, new_segment, plan_of, set_grade, test_keys,
+  with_server, with_server_in_january,
+}
 
 with scenarios
 with Keys, keys.KeyChecks = test_keys()
@@ -37,5 +40,25 @@ test "a grade may have a recheck of at least a day, and setting it without one r
 
     set_grade(2, 12, :months)
     expect admin().get("/grades").body == "[\{\"number\":2,{yearly}}]"
+  })
+}
+
+test "changing just a grade's interval keeps its rechecks in the plan, and a null ends them" {
+  with_server_in_january(() => {
+    north = new_crew("North")
+    _ = new_leak(north, new_segment(north, "Elm"), 3, "2026-10-01")
+    shorter = `"interval":{"count":5,"unit":"months"}`
+    monthly = `"recheck":{"count":1,"unit":"months"}`
+
+    expect admin().put("/grades/3", "\{{shorter}}").body == "\{\"number\":3,{shorter},{monthly}}"
+    expect plan_of(admin()) == ["recheck 1 on 2026-11-01, late"]
+    expect admin().get("/leaks/1").text_at("deadline") == "2027-04-01"
+
+    expect admin().put("/grades/3", "\{{shorter},\"recheck\":null}").body
+      == "\{\"number\":3,{shorter}}"
+    expect plan_of(admin()).is_empty()
+    expect admin().get("/leaks/1").text_at("deadline") == "2027-04-01"
+
+    expect admin().put("/grades/4", "\{{shorter}}").body == "\{\"number\":4,{shorter}}"
   })
 }
