@@ -1,8 +1,9 @@
 import keys
+import tasks
 import server/scenarios
 import ./helpers {
-  add_person, admin, is_accepted, new_crew, new_leak, new_segment, plan_of, set_grade, test_keys,
-  with_server, with_server_in_january,
+  add_person, admin, is_accepted, months, new_crew, new_leak, new_segment, plan_of, set_grade,
+  test_keys, with_server, with_server_in_january,
 }
 
 with scenarios
@@ -60,5 +61,51 @@ test "changing just a grade's interval keeps its rechecks in the plan, and a nul
     expect admin().get("/leaks/1").text_at("deadline") == "2027-04-01"
 
     expect admin().put("/grades/4", "\{{shorter}}").body == "\{\"number\":4,{shorter}}"
+  })
+}
+
+type Level = Int where 1 <= it <= 2
+type Sent = left_out | null | period(Period)
+data Setting { number: Level, interval: Interval, recheck: Sent }
+type Settings = List<Setting> where it.size <= 10
+
+fn Setting.send(self) -> scenarios.Reply {
+  recheck = match @recheck {
+    :left_out => ""
+    :null => ",\"recheck\":null"
+    :period(period) => ",\"recheck\":{json.encode(period)}"
+  }
+
+  admin().put("/grades/{@number}", "\{\"interval\":{json.encode(@interval)}{recheck}}")
+}
+
+fn grade_after(settings: [Setting], number: Level) -> Grade? {
+  own = settings.filter(setting => setting.number == number)
+  named = own.last_where(setting => setting.recheck is not :left_out)?.recheck
+  recheck: Period? = if named is some(:period(period)) { period } else { none }
+  Grade { number, interval: (try own.last()).interval, recheck }
+}
+
+test "a grade has the recheck that an admin last named for it" (settings: Settings) {
+  set_time_limit(5m)
+  with_server(
+    () => for i, setting in settings {
+      so_far = settings[..i + 1]
+      expect setting.send().body == json.encode(grade_after(so_far, setting.number))
+      expect admin().get("/grades").body
+        == json.encode([1, 2].filter_map(number => grade_after(so_far, number)))
+    }
+  )
+}
+
+test "an interval that's set at the same time as a recheck doesn't undo it" {
+  with_server(() => {
+    if each(false, true) { set_grade(1, 6, :months, recheck: months(1)) }
+    sent: [Sent] = [:left_out, :period(months(2)), :left_out]
+    statuses = simulate(only: [], () => tasks.map_index(3, i => {
+      Setting { number: 1, interval: months(5), recheck: sent[i] }.send().status()
+    }))
+
+    expect statuses == [200, 200, 200] and admin().get("/grades").int_at("0.recheck.count") == 2
   })
 }

@@ -369,7 +369,6 @@ fn Model.act(edit self, action: Action) {
     :set_grade(grade, count, unit) => {
       set_grade(grade, count, unit)
       @allowed[grade - 1] = Interval { count, unit }
-      @rechecks[grade - 1] = none
     }
     :set_recheck(grade, count, unit) => {
       recheck = count.map(n => Interval { count: n, unit })
