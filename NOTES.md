@@ -20,10 +20,11 @@ None.
 14. Once a survey has been taken back, its segment is due just when it would be if that survey had never been entered.
 15. Only a supervisor or an admin can take a survey back.
 16. Apart from `/healthz`, `/sign-in` and `/sign-out`, no request with a query option that its route doesn't know is ever carried out.
+17. A grade loses its `recheck` only when an admin asks for that.
 
 ## Other rules
 - A deadline is a day, and a leak is overdue from the midnight that ends it. An interval in months that lands past the end of a month ends on its last day.
-- Grades are numbered from 1 to 99, and there are none until an admin sets them. An interval is at most 9,999 days or months, and a segment's, like a grade's `recheck`, is at least a day. Setting a grade without a `recheck` removes it.
+- Grades are numbered from 1 to 99, and there are none until an admin sets them. An interval is at most 9,999 days or months, and a segment's, like a grade's `recheck`, is at least a day.
 - A change to a grade's interval moves no deadline. A survey or a rise that's entered late goes by the interval as it is when it's entered.
 - Work can be entered late under its real day, back to 1900, and surveys in any order.
 - A regrade may be for any day from the one that the leak was found up to today, even if later visits are in. A repaired leak takes one only for a day before its repair. Any other past day gets 409, as does a repair that's dated before the latest regrade.

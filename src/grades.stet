@@ -44,11 +44,22 @@ pub fn pick(scale: [Grade], number: GradeNumber) -> Grade {
 
 fn list_grades(_: Member, edit tx: Tx) -> List<Grade> { all(edit tx) }
 
-data Allowed is Json { interval: Interval, recheck: Period? }
+// `recheck` is none if it's left out, and some(none) if it's null.
+data Allowed is Json { interval: Interval, recheck: Period?? }
+
+fn Allowed.recheck_after(self, present: Period?) -> Period? {
+  claim if @recheck is some(named) { result == named } else { result == present }
+
+  // A grade loses its recheck only when that's asked for.
+  claim if present is not none and result is none { @recheck is some(none) }
+
+  if @recheck is some(named) { named } else { present }
+}
 
 // Leaks that are already open keep their deadlines.
 fn put_grade(admin: Admin, edit tx: Tx, number: GradeNumber, allowed: Allowed) -> Grade {
-  Allowed { interval, recheck } = allowed
+  present = all(edit tx).first_where(grade => grade.number == number)?.recheck
+  (interval, recheck) = (allowed.interval, allowed.recheck_after(present))
   tx.execute("""
     insert into {access.grades_to_set(admin)}
       (number, interval_count, interval_unit, recheck_count, recheck_unit)

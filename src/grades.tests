@@ -25,7 +25,7 @@ test "an admin sets each grade's interval, and anyone who's signed in can read t
   })
 }
 
-test "a grade may have a recheck of at least a day, and setting it without one removes it" {
+test "a grade may have a recheck of at least a day, and setting that to null removes it" {
   with_server(() => {
     yearly = `"interval":{"count":12,"unit":"months"}`
     daily = `"recheck":{"count":1,"unit":"days"}`
@@ -39,7 +39,7 @@ test "a grade may have a recheck of at least a day, and setting it without one r
     expect not is_accepted("update grade set recheck_unit = null")
     expect admin().get("/grades").body == "[\{\"number\":2,{yearly},{daily}}]"
 
-    set_grade(2, 12, :months)
+    expect admin().put("/grades/2", "\{{yearly},\"recheck\":null}").status() == 200
     expect admin().get("/grades").body == "[\{\"number\":2,{yearly}}]"
   })
 }

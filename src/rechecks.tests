@@ -54,7 +54,8 @@ test "the next recheck goes by the present grade and its day, until the leak is 
 
 test "a change to a grade's recheck reaches the leaks on record, and moves no deadline" {
   with_server_in_october(() => {
-    set_grade(3, 24, :months)
+    no_recheck = `{"interval":{"count":24,"unit":"months"},"recheck":null}`
+    expect admin().put("/grades/3", no_recheck).status() == 200
     find_leak(3, "2025-06-01")
     expect dates_of(1) == "due 2027-06-01, recheck never"
 
@@ -62,7 +63,7 @@ test "a change to a grade's recheck reaches the leaks on record, and moves no de
     expect dates_of(1) == "due 2027-06-01, recheck 2026-06-01"
     expect plan_of(admin()) == ["recheck 1 on 2026-06-01, late"]
 
-    set_grade(3, 24, :months)
+    expect admin().put("/grades/3", no_recheck).status() == 200
     expect dates_of(1) == "due 2027-06-01, recheck never" and plan_of(admin()).is_empty()
   })
 }
