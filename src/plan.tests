@@ -1,9 +1,10 @@
 import keys
 import server/scenarios { anonymous, move_clock }
 import ./helpers {
-  add_person, admin, new_crew, new_leak, new_segment, north_with_work, plan_of, test_keys,
-  with_server_in_october, work_in,
+  add_person, admin, months, new_crew, new_leak, new_segment, north_with_work, plan_of, set_grade,
+  test_keys, with_server_in_october, work_in,
 }
+import ./intervals { Interval, Unit }
 
 with scenarios
 with Keys, keys.KeyChecks = test_keys()
@@ -126,4 +127,48 @@ test "work that's added before the last page's end isn't listed, and moves no ot
     _ = new_leak(north, 3, 1, "2026-09-01")
     expect work_in(admin().get("/plan?after={first.text_at("next")}")) == norths_plan[3..]
   })
+}
+
+// A month after any of the first four is the same day, and they may be graded in any order.
+const month_ends: List<Text> = [
+  "2026-01-28", "2026-01-29", "2026-01-30", "2026-01-31", "2026-01-27", "2026-02-01",
+  "2026-02-28", "2026-03-01", "2026-03-30", "2026-03-31", "2025-10-01", "2026-10-01",
+]
+
+type Level = Int where 1 <= it <= 3
+type MonthEnd = Int where 0 <= it < 12
+type Found = List<(Level, MonthEnd)> where it.size <= 12
+
+// Each leak has a segment of its own, and two more have never been surveyed.
+fn expect_pages_to_agree(found: Found, recheck: Interval) {
+  with_server_in_october(() => {
+    set_grade(1, 0, :days, recheck: months(1))
+    for grade in 2..=3 { set_grade(grade, 1, :months, recheck) }
+    north = new_crew("North")
+    for name in ["Fir", "Oak"] { _ = new_segment(north, name) }
+    for i, (grade, day) in found {
+      _ = new_leak(north, new_segment(north, "Main {i}"), grade, month_ends[day])
+    }
+
+    for query in ["through=2026-10-01", "through=9999-12-31"] {
+      whole = work_in(admin().get("/plan?{query}"))
+      for limit in 1..=3 {
+        expect plan_of(north.surveyor.client, "{query}&limit={limit}") == whole
+      }
+    }
+  })
+}
+
+test "small pages give what one page does, however the work's days tie" (
+  found: Found,
+  count: Level,
+  unit: Unit,
+) {
+  set_time_limit(5m)
+  expect_pages_to_agree(found, Interval { count, unit })
+}
+
+test "rechecks from several days that fall due at a month's end are paged by their ids" {
+  days: List<MonthEnd> = [3, 3, 3, 2, 2, 1, 0, 0, 0, 3, 4, 5, 9, 9, 8, 8, 8, 7, 6]
+  expect_pages_to_agree(days[each(0, 7)..][..12].map(day => (2, day)), months(1))
 }

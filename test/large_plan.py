@@ -1,13 +1,18 @@
 #!/usr/bin/env python3
-"""Follows `next` through the plan of 40 crews, with 20,000 segments and 60,000 open leaks."""
+"""Follows `next` through the plan of 40 crews, with 20,000 segments and 60,000 open leaks.
+
+It then does so with more work, much of which is due on the same days.
+"""
 import http.client
 import json
 import os
 import re
 import subprocess
 import time
+from contextlib import contextmanager
 
 TOKEN = "a token for this script alone"
+ZONE = f"Etc/GMT{time.gmtime().tm_hour - 12:+d}"  # It's about noon there, so the day won't turn.
 server_connection = http.client.HTTPConnection("127.0.0.1", int(os.environ["PORT"]), timeout=60)
 
 
@@ -29,16 +34,32 @@ def wait_until_up():
     raise SystemExit("the server didn't start")
 
 
+@contextmanager
+def serving():
+    settings = {"ADMIN_TOKEN": TOKEN, "TIME_ZONE": ZONE, "SMTP": "log", "MAIL_FROM": "leaks@gas.example"}
+    server = subprocess.Popen([os.environ["PROGRAM"]], env={**os.environ, **settings})
+    try:
+        wait_until_up()
+        yield
+    finally:
+        server_connection.close()
+        server.terminate()
+        server.wait()
+
+
 # Rows are added in SQL, which the database checks as usual, since 40,000 requests would be slow.
 def run_sql(statements):
-    subprocess.run(["psql", "-Xq", "-c", statements, os.environ["DATABASE_URL"]], check=True)
+    command = ["psql", "-XqAt", "-c", statements, os.environ["DATABASE_URL"]]
+    return subprocess.check_output(command, text=True).strip()
 
 
 def set_up():
     run_sql("""
         insert into grade values (1, 0, 'days', 1, 'days'), (2, 30, 'days', 7, 'days'), (3, 6, 'months', 1, 'months');
         insert into account (name, role, email) values ('Sue', 'supervisor', 's@gas.example');
-        insert into crew (name, supervisor_id) select 'Crew ' || n, 2 from generate_series(1, 40) n
+        insert into crew (name, supervisor_id) select 'Crew ' || n, 2 from generate_series(1, 40) n;
+        alter table segment set (autovacuum_enabled = false);
+        alter table leak set (autovacuum_enabled = false)
     """)
 
 
@@ -57,33 +78,55 @@ def add_segments(first, last, day):
     """)
 
 
-def read_pages(path):
+def read_pages():
     items, after = [], ""
     while after is not None:
-        page = json.loads(get(f"{path}&after={after}"))
+        page = json.loads(get(f"/plan?after={after}"))
         items += page["items"]
         after = page.get("next")
     return items
 
 
-def check_plan():
-    began = time.monotonic()
-    items = read_pages("/plan?")
-    seconds = time.monotonic() - began
-    assert seconds < 60, f"{len(items):,} items took {seconds:.0f} s"
+def rows_read():
+    # A connection has reported all that it read once it has ended.
+    others = "select count(*) from pg_stat_activity where datname = current_database() and usename = current_user"
+    for _ in range(100):
+        if run_sql(others) == "1":
+            return int(run_sql("select tup_returned from pg_stat_database where datname = current_database()"))
+        time.sleep(0.1)
+    raise SystemExit("the server's connections didn't end")
+
+
+def check_plan(what):
+    before = rows_read()
+    with serving():
+        began = time.monotonic()
+        items = read_pages()
+        seconds = time.monotonic() - began
+        page = get("/reports/plan")
+
+    # Unlike the time, this doesn't depend on the machine. If a page's work grew with the plan, it
+    # would be in the hundreds.
+    each = (rows_read() - before) / len(items)
+    outcome = f"{what}: {len(items):,} items took {seconds:.1f} s, and {each:.0f} rows were read for each"
+    print(outcome)
+    assert each < 50 and seconds < 60, outcome
 
     row = r"<td>([-\d]{10})[^<]*</td><td>(\w+)</td>\s*<td>(\d*)</td>.*?<td>(Main \d+)"
     listed = [(item["due_on"], item["kind"], str(item.get("leak_id", "")), item["segment_name"]) for item in items]
-    assert len(listed) > 100_000 and listed == re.findall(row, get("/reports/plan"), re.DOTALL)
+    assert len(listed) > 100_000 and listed == re.findall(row, page, re.DOTALL)
 
 
-settings = {"ADMIN_TOKEN": TOKEN, "TIME_ZONE": "UTC", "SMTP": "log", "MAIL_FROM": "leaks@gas.example"}
-server = subprocess.Popen([os.environ["PROGRAM"]], env={**os.environ, **settings})
-try:
-    wait_until_up()
+with serving():
     set_up()
-    add_segments(1, 20_000, "current_date - 1 - n * 7919 % 730")
-    check_plan()
-finally:
-    server.terminate()
-    server.wait()
+
+# Postgres plans a query by its statistics, so these have none, then old ones and then fresh ones.
+add_segments(1, 20_000, "current_date - 1 - n * 7919 % 730")
+check_plan("surveys over two years")
+
+add_segments(20_001, 26_000, "date '2025-01-28' + n % 4")
+add_segments(26_001, 40_000, "null::date")
+check_plan("with thousands more that are due on one day")
+
+run_sql("analyze grade, crew, segment, leak")
+check_plan("with fresh statistics")
