@@ -349,5 +349,37 @@ pub Migrations is db.Schema {
     ).ignorable(),
     db_rules.drop("surveyed_segment_has_next_date").ignorable(),
     db_rules.drop("next_date_follows_latest_survey").ignorable(),
+    // A page of the plan goes on from its place in each of these three.
+    db.step(
+      "index_repairs",
+      """
+        create index concurrently if not exists open_leak_by_repair on leak (deadline, grade, id)
+        where repaired_on is null
+        """,
+    ),
+    db.step(
+      "index_rechecks",
+      """
+        create index concurrently if not exists open_leak_by_grading on leak (grade, graded_on, id)
+        where repaired_on is null
+        """,
+    ),
+    db.step(
+      "index_next_surveys",
+      "create index concurrently if not exists segment_by_next_survey on segment (next_survey_on, id)",
+    ),
+    db.step("drop_open_leak_by_deadline", "drop index concurrently if exists open_leak_by_deadline")
+      .ignorable(),
+    // The last day from which the interval ends by `day`. Going back some months can miss it by up
+    // to three days, since a month after each of January 28 to 31 may be February 28.
+    db.step(
+      "create_last_start_of_interval",
+      """
+        create function last_start_of_interval(day date, n integer, unit text) returns date
+        language sql immutable
+        return end_of_interval(day + 1, -n, unit)
+          - (end_of_interval(end_of_interval(day + 1, -n, unit), n, unit) > day)::integer
+        """,
+    ).ignorable(),
   ]
 }

@@ -255,3 +255,16 @@ test "a token that the first admin was given moves to an account whose token can
     expect not is_accepted(given)
   })
 }
+
+test "the last start of an interval ends it by the given day, and the next day's doesn't" {
+  with_server(() => {
+    wrong = test_db.rows("""
+      select day, n, unit
+      from (select date '2027-01-01' + generate_series(0, 731) as day) days,
+        unnest(array[1, 2, 3, 6, 11, 12, 13, 48, 9999]) n, unnest(array['days', 'months']) unit,
+        last_start_of_interval(day, n, unit) start
+      where (end_of_interval(start, n, unit) > day or end_of_interval(start + 1, n, unit) <= day)
+      """)
+    expect wrong.is_empty()
+  })
+}

@@ -4,7 +4,7 @@ import time { Date }
 import unicode
 import server/db
 import ./access { SummaryScope }
-import ./work { Due, Item, Kind }
+import ./work { Due, Item, Kind, Sources }
 
 // A mail lists this many repairs, and counts the rest.
 const max_listed = 20
@@ -23,10 +23,10 @@ pub type Outlook { through: Date, crews: List<Counts>, first_repairs: List<Item>
 
 // Reads it all at one moment, so the list agrees with the counts.
 pub fn Outlook.read(scope: SummaryScope, today: Date) -> Outlook {
-  claim before work.due(_, _, from, to) { from == today and time.days_between(today, to) == 14 }
+  claim before work.due(_, from, to) { from == today and time.days_between(today, to) == 14 }
 
   through = work.usual_horizon(today)
-  due = work.due(scope.leaks, scope.segments, today, through)
+  due = work.due(Sources.of(scope.leaks, scope.segments), today, through)
   db.snapshot(tx => {
     crews = tx.all<Counts>("""
       select crew.name as crew,

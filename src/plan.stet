@@ -1,14 +1,14 @@
 // The plan, which lists the work that's due by a day, for a crew or for them all.
 import json { Json }
-import sql { Rows }
 import time { Date }
 import server/db { Page, Tx }
 import server/http
 import server/verbs { Verbs }
 import ./access { Member }
+import ./bookmarks { Bookmark }
 import ./calendar
 import ./fields { Paging }
-import ./work { Due, Item, Kind }
+import ./work { Due, Item, Kind, Sources }
 
 pub fn add_routes(edit router: access.Router) { router.query("GET /plan", list_plan) }
 
@@ -25,10 +25,10 @@ pub fn Options.horizon(self, today: Date) -> Date {
 }
 
 // The work that these options ask for, of all that the caller reaches.
-pub fn Options.due(self, caller: Member, today: Date) -> Rows<Due> {
+pub fn Options.sources(self, caller: Member) -> Sources {
   var segments = access.segments(caller).read_only()
   if @crew_id is some(crew_id) { segments = segments.where("crew_id = {crew_id}") }
-  work.due(access.leaks(caller).read_only(), segments, today, @horizon(today))
+  Sources.of(access.leaks(caller).read_only(), segments)
 }
 
 data ItemView is Json {
@@ -67,8 +67,25 @@ fn list_plan(caller: Member, edit tx: Tx, options: Options, paging: Paging) -> P
   claim before ItemView.of(_, day) { calendar.today returned day }
 
   today = calendar.today()
-  page = tx.page<Due>(options.due(caller, today), work.in_order(), paging.page())
+  var sources = options.sources(caller), wanted = paging.page()
+
+  // Any other `after` is left to the library, which refuses it unless it's an older build's `next`.
+  if wanted.after is some(text) and Bookmark.parse(text) is some(bookmark) {
+    // One more than a page shows whether there's another.
+    sources = bookmark.narrow(sources, today, wanted.limit + 1)
+    wanted.after = none
+  }
+
+  due = work.due(sources, today, options.horizon(today))
+  page = tx.page<Due>(due, work.in_order(), wanted)
   (leaks, segments) = (access.leaks(caller).read_only(), access.segments(caller).read_only())
   items = tx.all<Item>(work.items(page.items, leaks, segments))
-  Page { items: items.map(item => ItemView.of(item, today)), next: page.next }
+  Page {
+    items: items.map(item => ItemView.of(item, today)),
+    next: if page.next is none {
+      none
+    } else {
+      page.items.last().map(last => Bookmark.at(last).text())
+    },
+  }
 }

@@ -1,4 +1,6 @@
+import codec
 import keys
+import sha256
 import server/scenarios { anonymous, move_clock }
 import ./helpers {
   add_person, admin, months, new_crew, new_leak, new_segment, north_with_work, plan_of, set_grade,
@@ -129,6 +131,37 @@ test "work that's added before the last page's end isn't listed, and moves no ot
   })
 }
 
+test "a `next` that's been damaged gets 400, and no `after` gets a 500" {
+  with_server_in_october(() => {
+    _ = north_with_work()
+    next = admin().get("/plan?limit=3").text_at("next")
+    for damaged in [copy next.first_bytes(next.size - 1), next.replace("2026", "2027"), "{next}0"] {
+      expect admin().get("/plan?after={damaged}").status() == 400
+    }
+
+    for (day, status) in [("0000-01-01", 400), ("0001-01-01", 200), ("9999-12-31", 200)] {
+      for n in [Int.min_value(), Int.max_value()] {
+        place = "{day}_recheck_{n}_{n}"
+        forged = "{place}_{codec.hex(sha256.sha256(place)[..4])}"
+        expect admin().get("/plan?after={forged}").status() == status
+      }
+    }
+  })
+}
+
+test "an older build's `next` still works" {
+  with_server_in_october(() => {
+    north = north_with_work()
+    _ = new_leak(north, 3, 1, "2025-01-08")
+
+    // Its page ended at the repair of leak 511, of grade 1, on 2025-01-08.
+    older = "g3x4h6u87GTB2PNKMjAyNS0wMS0wOMHY80ExwdjzQTHB2PNDNTExG4MfZu4A"
+    page = admin().get("/plan?limit=2&after={older}")
+    expect work_in(page) == norths_plan[..2]
+    expect work_in(admin().get("/plan?after={page.text_at("next")}")) == norths_plan[2..]
+  })
+}
+
 // A month after any of the first four is the same day, and they may be graded in any order.
 const month_ends: List<Text> = [
   "2026-01-28", "2026-01-29", "2026-01-30", "2026-01-31", "2026-01-27", "2026-02-01",
@@ -170,5 +203,6 @@ test "small pages give what one page does, however the work's days tie" (
 
 test "rechecks from several days that fall due at a month's end are paged by their ids" {
   days: List<MonthEnd> = [3, 3, 3, 2, 2, 1, 0, 0, 0, 3, 4, 5, 9, 9, 8, 8, 8, 7, 6]
-  expect_pages_to_agree(days[each(0, 7)..][..12].map(day => (2, day)), months(1))
+  grade: Level = each(1, 2)  // Only grade 2 has repairs on the same days.
+  expect_pages_to_agree(days[each(0, 7)..][..12].map(day => (grade, day)), months(1))
 }

@@ -23,7 +23,7 @@ fn send_plan(by: Supervisor, edit out: http.Stream, options: Options) {
   through = options.horizon(today)
 
   // The list is settled at one moment, so work that's recorded while it's sent moves nothing in it.
-  settled = work.all_in_order(options.due(by.caller, today))
+  settled = work.all_in_order(work.due(options.sources(by.caller), today, through))
   (leaks, segments) = (access.leaks(by.caller).read_only(), access.segments(by.caller).read_only())
   form = options_form(today, through, options.crew_id)
   late_count = settled.count(due => due.is_late(today))

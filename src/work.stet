@@ -59,18 +59,42 @@ pub proof fn a_repair_is_late_when_its_leak_is_overdue(repair: Due, leak: Standi
   claim repair.is_late(today) == leak.is_overdue(today)
 }
 
-// All work on `segments` that's due on or before `through`. The database works out a recheck's day
-// as Standing.next_recheck does, so that it can sort and page by it.
-pub fn due(leaks: Rows<Leaks>, segments: Rows<Segments>, today: Date, through: Date) -> Rows<Due> {
-  open = leaks.where("repaired_on is null and segment_id in (select segment.id from {segments})")
+pub data OpenLeak is Row {
+  id: Int,
+  segment_id: Int,
+  grade: GradeNumber,
+  graded_on: Date,
+  deadline: Date,
+}
+
+pub data NextSurvey is Row { id: Int, next_survey_on: Date? }
+
+// The rows that each kind of work comes from.
+pub data Sources { repairs: Rows<OpenLeak>, rechecks: Rows<OpenLeak>, surveys: Rows<NextSurvey> }
+
+// These have all the work on `segments`.
+pub fn Sources.of(leaks: Rows<Leaks>, segments: Rows<Segments>) -> Sources {
+  open: Rows<OpenLeak> = """
+    select id, segment_id, grade, graded_on, deadline from {leaks}
+    where repaired_on is null and segment_id in (select segment.id from {segments})
+    """
+  Sources { repairs: open, rechecks: open, surveys: "select id, next_survey_on from {segments}" }
+}
+
+// All of their work that's due on or before `through`. The database works out a recheck's day as
+// Standing.next_recheck does, so that it can sort and page by it.
+pub fn due(sources: Sources, today: Date, through: Date) -> Rows<Due> {
   all: Rows<Due> = """
-    select deadline as due_on, {Kind.repair}::int as kind, grade, id, segment_id from {open}
+    select deadline as due_on, {Kind.repair}::int as kind, grade, id, segment_id
+    from {sources.repairs} leak
     union all
     select end_of_interval(graded_on, recheck_count, recheck_unit), {Kind.recheck}::int,
       leak.grade, id, segment_id
-    from {open} join {access.grades()} on grade.number = leak.grade where recheck_count is not null
+    from {sources.rechecks} leak join {access.grades()} on grade.number = leak.grade
+    where recheck_count is not null
     union all
-    select coalesce(next_survey_on, {today}), {Kind.survey}::int, null, id, id from {segments}
+    select coalesce(next_survey_on, {today}), {Kind.survey}::int, null, id, id
+    from {sources.surveys} segment
     """
   all.where("due_on <= {through}")
 }
