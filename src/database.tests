@@ -7,23 +7,13 @@ import server/db { Schema }
 import server/scenarios
 import server/test_db
 import ./helpers {
-  admin, is_accepted, is_refused_by, new_crew, new_leak, new_segment, set_grade, set_usual_grades,
-  test_keys, with_server, with_server_on, with_token,
+  admin, is_accepted, is_refused_by, new_crew, new_segment, set_grade, test_keys, with_mild_leak,
+  with_server, with_server_on, with_token,
 }
 import ./intervals { Interval }
 
 with scenarios
 with Keys, keys.KeyChecks = test_keys()
-
-// Leak 1 is of grade 3, was found by survey 1 on January 10, and is due on July 10.
-fn with_mild_leak(scene: fn()) {
-  with_server(() => {
-    set_usual_grades()
-    north = new_crew("north")
-    _ = new_leak(north, new_segment(north, "Elm St"), 3, "2027-01-10")
-    scene()
-  })
-}
 
 // Each row is found_on, found_grade, graded_on, grade and deadline.
 fn add_to_survey(rows: Sql) -> Sql {
@@ -35,7 +25,7 @@ fn add_to_survey(rows: Sql) -> Sql {
 }
 
 test "the database takes a new leak only with its grade's deadline" {
-  with_mild_leak(() => {
+  with_mild_leak(_ => {
     rule = "new_leak_has_its_grades_deadline"
     right: Sql = "('2027-01-10', 2, '2027-01-10', 2, '2027-02-09')"
     wrong: [Sql] = [
@@ -54,7 +44,7 @@ test "the database takes a new leak only with its grade's deadline" {
 }
 
 test "the database takes a new leak only as its survey found it" {
-  with_mild_leak(() => {
+  with_mild_leak(_ => {
     later = add_to_survey("('2027-02-10', 1, '2027-02-10', 1, '2027-02-10')")
     expect is_refused_by("leak_is_found_on_its_surveys_day", later)
 
@@ -65,7 +55,7 @@ test "the database takes a new leak only as its survey found it" {
 }
 
 test "the database takes a rise only with the sooner of the old deadline and the new grade's" {
-  with_mild_leak(() => {
+  with_mild_leak(_ => {
     rule = "rise_resets_the_deadline"
     expect is_refused_by(rule, "update leak set grade = 1")
 
@@ -93,7 +83,7 @@ fn add_late_regrade(grade: Sql, day: Sql, deadline: Sql) -> Sql {
 }
 
 test "the database takes a late regrade only with the deadline that the grade before it gives" {
-  with_mild_leak(() => {
+  with_mild_leak(_ => {
     _ = admin().post("/leaks/1/regrade", `{"grade":3,"graded_on":"2027-02-20"}`)
     (moves, resets) = ("deadline_moves_only_on_a_rise", "rise_resets_the_deadline")
     expect is_refused_by(resets, add_late_regrade("2", "'2027-02-01'", "deadline"))
@@ -116,7 +106,7 @@ test "the database takes a late regrade only with the deadline that the grade be
 }
 
 test "the database keeps how a leak was found, and the order of its visits" {
-  with_mild_leak(() => {
+  with_mild_leak(_ => {
     rule = "leak_keeps_its_history"
     expect is_accepted("update leak set graded_on = '2027-02-01'")
     expect is_refused_by(rule, "update leak set graded_on = '2027-01-31'")
@@ -129,7 +119,7 @@ test "the database keeps how a leak was found, and the order of its visits" {
 }
 
 test "the database takes a next survey date only if it's the interval after the latest survey" {
-  with_mild_leak(() => {
+  with_mild_leak(_ => {
     rule = "next_date_follows_latest_survey"
     expect is_refused_by(rule, "update segment set next_survey_on = '2028-01-11'")
     expect is_refused_by(rule, "update segment set next_survey_on = '2028-01-09'")
@@ -163,7 +153,7 @@ fn take_back_with_dates(survey_id: Sql, last: Sql, next: Sql) -> Sql {
 }
 
 test "the database lets a survey be taken back only with the dates that the others give" {
-  with_mild_leak(() => {
+  with_mild_leak(_ => {
     rule = "next_date_follows_latest_survey"
     expect admin().post("/segments/1/surveys", `{}`).int_at("id") == 2
     expect is_refused_by(rule, "update survey set is_taken_back = true where id = 2")
@@ -182,7 +172,7 @@ test "the database lets a survey be taken back only with the dates that the othe
 }
 
 test "the database keeps a supervisor at the head of each crew" {
-  with_mild_leak(() => {
+  with_mild_leak(_ => {
     rule = "crew_is_led_by_a_supervisor"
     expect is_refused_by(rule, "insert into crew (name, supervisor_id) values ('south', 1)")
     expect is_refused_by(rule, "update crew set supervisor_id = 3")

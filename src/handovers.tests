@@ -3,7 +3,7 @@ import keys
 import tasks
 import server/scenarios { TestClient, checkpoint, move_clock }
 import ./helpers {
-  TestCrew, add_person, admin, overdue_lines_of_mail, new_crew, new_leak, new_segment, reported_ids,
+  TestCrew, add_person, admin, new_crew, new_leak, new_segment, overdue_lines_of_mail, reported_ids,
   set_usual_grades, test_keys, until_six, with_server,
 }
 

@@ -1,9 +1,10 @@
 // What the tests of the routes share. They run the real server beside an empty database, on a
-// simulated network and clock that starts on 2027-03-01 at 09:00 UTC.
+// simulated network and clock.
 import error
-import json
+import json { Json }
 import keys { FakeKeys }
 import sql
+import time { Date }
 import server/db { Schema }
 import server/scenarios {
   TestClient, as_user, becomes_true, last_as_reply, mail_relay_address, move_clock,
@@ -11,7 +12,9 @@ import server/scenarios {
 import server/test_db
 import ./database
 import ./intervals { Count, Interval, Unit }
+import ./leaks { Finding }
 import ./main
+import ./visits { Recheck }
 
 pub const admin_token: Str = "the admin's token for tests"
 
@@ -108,10 +111,21 @@ pub fn set_usual_grades() {
   set_grade(3, 6, :months)
 }
 
-// It's 2026-10-01, and the milder grades have rechecks.
-pub fn with_server_in_october(scene: fn()) {
+pub fn date(text: Str) -> Date { Date.parse(text) else panic("that's a date") }
+
+// Every scene begins on this day, at 09:00 UTC.
+pub const first_day: Str = "2027-03-01"
+
+fn with_server_as_of(day: Str, scene: fn()) {
   with_server(() => {
-    move_clock(-24h * 151)
+    move_clock(24h * time.days_between(date(first_day), date(day)))
+    scene()
+  })
+}
+
+// The milder grades have rechecks.
+pub fn with_server_in_october(scene: fn()) {
+  with_server_as_of("2026-10-01", () => {
     set_grade(1, 0, :days)
     set_grade(2, 12, :months, recheck: months(6))
     set_grade(3, 24, :months, recheck: months(12))
@@ -119,10 +133,9 @@ pub fn with_server_in_october(scene: fn()) {
   })
 }
 
-// It's 2027-01-07, and every grade has a recheck.
+// Every grade has a recheck.
 pub fn with_server_in_january(scene: fn()) {
-  with_server(() => {
-    move_clock(-24h * 53)
+  with_server_as_of("2027-01-07", () => {
     set_grade(1, 0, :days, recheck: Interval { count: 1, unit: :days })
     set_grade(2, 30, :days, recheck: Interval { count: 7, unit: :days })
     set_grade(3, 6, :months, recheck: months(1))
@@ -130,11 +143,49 @@ pub fn with_server_in_january(scene: fn()) {
   })
 }
 
+pub const elm = 1
+pub const oak = 2
+
+// North has these segments, which are numbered from 1 and haven't been surveyed.
+pub fn north_with(segments: [Str]) -> TestCrew {
+  north = new_crew("North")
+  for i, name in segments { expect new_segment(north, name) == i + 1 }
+  north
+}
+
+// Leak 1 is of grade 3, was found on Elm by survey 1 on January 10, and is due on July 10.
+pub fn with_mild_leak(scene: fn(TestCrew)) {
+  with_server(() => {
+    set_usual_grades()
+    north = north_with(["Elm"])
+    expect new_leak(north, elm, 3, "2027-01-10") == 1
+    scene(north)
+  })
+}
+
+// A survey, as it's sent.
+pub data Walk is Json { surveyed_on: Text, leaks: List<Finding> = [], rechecks: List<Recheck> = [] }
+
+pub fn enter(crew: TestCrew, segment: Int, walk: Walk) -> scenarios.Reply {
+  survey = crew.surveyor.client.post("/segments/{segment}/surveys", json.encode(walk))
+  expect survey.status() == 201
+  survey
+}
+
+// Records a survey that finds nothing, and returns its id.
+pub fn new_survey(crew: TestCrew, segment: Int, day: Str) -> Int {
+  enter(crew, segment, Walk { surveyed_on: day }).int_at("id")
+}
+
 // Records a survey that finds one leak, and returns the leak's id.
-pub fn new_leak(crew: TestCrew, segment_id: Int, grade: Int, day: Str, at: Str = "No. 5") -> Int {
-  finding = json.object().put("grade", grade).put("location", at).finish()
-  body = "\{\"surveyed_on\":\"{day}\",\"leaks\":[{finding}]}"
-  crew.surveyor.client.post("/segments/{segment_id}/surveys", body).int_at("leaks.0.id")
+pub fn new_leak(crew: TestCrew, segment: Int, grade: Int, day: Str, at: Str = "No. 5") -> Int {
+  walk = Walk { surveyed_on: day, leaks: [Finding { grade, location: at }] }
+  enter(crew, segment, walk).int_at("leaks.0.id")
+}
+
+// Returns the reply's status.
+pub fn take_back(client: TestClient, segment: Int, survey: Int) -> Int {
+  client.delete("/segments/{segment}/surveys/{survey}").status()
 }
 
 pub fn regrade_on(day: Str, id: Int, grade: Int) -> scenarios.Reply {
@@ -144,9 +195,8 @@ pub fn regrade_on(day: Str, id: Int, grade: Int) -> scenarios.Reply {
 // North has Elm, Oak and Ash, which are segments 1 to 3, and leaks 1 to 4 are on Ash. It's for a
 // server in October.
 pub fn north_with_work() -> TestCrew {
-  north = new_crew("North")
-  (elm, _, ash) = (new_segment(north, "Elm"), new_segment(north, "Oak"), new_segment(north, "Ash"))
-  expect admin().post("/segments/{elm}/surveys", `{"surveyed_on":"2025-10-15"}`).status() == 201
+  (north, ash) = (north_with(["Elm", "Oak", "Ash"]), 3)
+  _ = new_survey(north, elm, "2025-10-15")
   slower = json.object().put("interval", months(60)).finish()
   expect admin().patch("/segments/{ash}", slower).status() == 200
 

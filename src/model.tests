@@ -5,8 +5,8 @@ import time { Date }
 import server/scenarios { TestClient, becomes_true, checkpoint, kill, move_clock, start, wait }
 import server/test_db
 import ./helpers {
-  TestCrew, admin, mails_to, new_crew, new_segment, plan_page_rows, set_grade, test_keys,
-  with_server,
+  TestCrew, admin, date, enter, first_day, mails_to, new_crew, new_segment, plan_page_rows,
+  set_grade, take_back, test_keys, with_server,
 }
 import ./intervals { Interval, Unit }
 
@@ -288,8 +288,7 @@ fn Model.start() -> Model {
     interval: yearly,
   })
 
-  today = Date.of(2027, 3, 1) else panic("that's a date")
-  Model { people, today, allowed, rechecks, segments }
+  Model { people, today: date(first_day), allowed, rechecks, segments }
 }
 
 fn Model.client(self, by: Worker) -> TestClient {

@@ -7,7 +7,7 @@ import server/scenarios {
 }
 import server/test_db
 import ./helpers {
-  add_person, admin, gets_mail, overdue_lines_of_mail, mails_to, new_crew, new_leak, new_segment,
+  add_person, admin, gets_mail, mails_to, new_crew, new_leak, new_segment, overdue_lines_of_mail,
   set_usual_grades, test_keys, until_six, with_server,
 }
 

@@ -4,22 +4,10 @@ import keys
 import url
 import server/scenarios { anonymous, fill_in_path, served_routes }
 import server/test_db
-import ./helpers {
-  TestCrew, admin, all_records, new_crew, new_leak, new_segment, test_keys, with_server_in_january,
-  with_token,
-}
+import ./helpers { admin, all_records, test_keys, with_mild_leak, with_token }
 
 with scenarios
 with Keys, keys.KeyChecks = test_keys()
-
-// Leak 1 is open, on segment 1.
-fn with_a_leak(scene: fn(TestCrew)) {
-  with_server_in_january(() => {
-    north = new_crew("North")
-    expect new_leak(north, new_segment(north, "Elm"), 3, "2026-10-01") == 1
-    scene(north)
-  })
-}
 
 // The refusal of `?=1` has no field, since that option has no name.
 fn is_refused_for(option: Str, reply: scenarios.Reply) -> Bool {
@@ -27,19 +15,19 @@ fn is_refused_for(option: Str, reply: scenarios.Reply) -> Bool {
 }
 
 test "work whose day is in the address is refused, and not saved for today" {
-  with_a_leak(north => {
+  with_mild_leak(north => {
     (ann, before) = (north.surveyor.client, all_records())
-    regrade = ann.post("/leaks/1/regrade?graded_on=2026-11-05", `{"grade":2}`)
+    regrade = ann.post("/leaks/1/regrade?graded_on=2027-02-05", `{"grade":2}`)
     expect is_refused_for("graded_on", regrade)
-    expect is_refused_for("repaired_on", ann.post("/leaks/1/repair?repaired_on=2027-01-06", `{}`))
-    survey = ann.post("/segments/1/surveys?surveyed_on=2026-11-05", `{}`)
+    expect is_refused_for("repaired_on", ann.post("/leaks/1/repair?repaired_on=2027-02-28", `{}`))
+    survey = ann.post("/segments/1/surveys?surveyed_on=2027-02-05", `{}`)
     expect is_refused_for("surveyed_on", survey)
-    expect all_records() == before and ann.get("/leaks/1").text_at("deadline") == "2027-04-01"
+    expect all_records() == before and ann.get("/leaks/1").text_at("deadline") == "2027-07-10"
   })
 }
 
 test "a report or a list refuses an option that it doesn't know, once its caller is let in" {
-  with_a_leak(north => {
+  with_mild_leak(north => {
     sue = north.supervisor.client
     expect is_refused_for("year", sue.get("/reports/leaks.csv?year=2020"))
     expect is_refused_for("Text", sue.get("/reports/leaks.csv?Text=exact"))
@@ -101,18 +89,18 @@ fn expect_refusals(names: [Text]) {
 
 test "no route carries out a request with an option that it doesn't know" (name: Text) {
   set_time_limit(5m)
-  with_a_leak(_ => expect_refusals([name]))
+  with_mild_leak(_ => expect_refusals([name]))
 }
 
 test "no route takes another's option, or one that's nearly its own" {
-  with_a_leak(_ => {
+  with_mild_leak(_ => {
     expect_refusals(Set.of(documented.flat_map(entry => names_in(entry.1))).keys())
     expect_refusals(["id", "Limit", "limit ", "limit[]", "crew-id"])
   })
 }
 
 test "each option that README.md gives is accepted, and is read" {
-  with_a_leak(
+  with_mild_leak(
     _ => for (path, query) in documented {
       for method in ["GET", "HEAD"] {
         expect admin().call(method, "{path}?{query}", "").status() == 200
@@ -125,7 +113,7 @@ test "each option that README.md gives is accepted, and is read" {
 }
 
 test "an unknown option changes nothing for a caller who isn't let in" {
-  with_a_leak(north => {
+  with_mild_leak(north => {
     browser = anonymous().with_header("accept", "text/html")
     stale = with_token("stale", "a token that nobody has")
     for client in [anonymous(), browser, stale, north.surveyor.client, north.supervisor.client] {
@@ -139,7 +127,7 @@ test "an unknown option changes nothing for a caller who isn't let in" {
 }
 
 test "a write that's sent again with an unknown option doesn't get its first reply" {
-  with_a_leak(north => {
+  with_mild_leak(north => {
     ann = north.surveyor.client.with_header("idempotency-key", "k")
     for _ in 0..2 {
       expect is_refused_for("x", ann.post("/leaks/1/repair?x=1", `{}`))
@@ -149,7 +137,7 @@ test "a write that's sent again with an unknown option doesn't get its first rep
 }
 
 test "signing in and out ignores any option, but a browser's report doesn't" {
-  with_a_leak(north => {
+  with_mild_leak(north => {
     token = admin().post("/accounts/{north.supervisor.id}/token", "").text_at("token")
     var browser = anonymous().with_cookies()
     expect browser.get("/sign-in?x=1").status() == 200

@@ -1,8 +1,8 @@
 import keys
 import server/scenarios { checkpoint, move_clock }
 import ./helpers {
-  admin, lines_of_mail, mail_at_six, mails_to, new_crew, new_leak, new_segment, north_with_work,
-  test_keys, with_server_in_october,
+  admin, mail_at_six, mails_to, new_crew, new_leak, new_segment, north_with_work, test_keys,
+  with_server_in_october,
 }
 
 with scenarios

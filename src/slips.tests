@@ -1,39 +1,16 @@
 // README.md's steps for putting a slip right. When those change, change these with them.
-import json { Json }
+import json
 import keys
 import server/scenarios
 import ./helpers {
-  TestCrew, admin, new_crew, new_leak, new_segment, plan_of, regrade_on, reported_ids, set_grade,
-  test_keys, with_server_in_january,
+  TestCrew, Walk, admin, elm, enter, new_leak, new_segment, new_survey, north_with, oak, plan_of,
+  regrade_on, reported_ids, set_grade, take_back, test_keys, with_server_in_january,
 }
 import ./leaks { Finding }
 import ./visits { Recheck }
 
 with scenarios
 with Keys, keys.KeyChecks = test_keys()
-
-const elm = 1
-
-fn with_north(scene: fn(TestCrew)) {
-  with_server_in_january(() => {
-    north = new_crew("North")
-    expect new_segment(north, "Elm") == elm
-    scene(north)
-  })
-}
-
-data Walk is Json { surveyed_on: Text, leaks: List<Finding> = [], rechecks: List<Recheck> = [] }
-
-fn enter(crew: TestCrew, segment: Int, walk: Walk) -> scenarios.Reply {
-  survey = crew.surveyor.client.post("/segments/{segment}/surveys", json.encode(walk))
-  expect survey.status() == 201
-  survey
-}
-
-fn take_back(crew: TestCrew, survey: scenarios.Reply) {
-  path = "/segments/{survey.int_at("segment_id")}/surveys/{survey.int_at("id")}"
-  expect crew.supervisor.client.delete(path).status() == 204
-}
 
 fn leak(id: Int) -> scenarios.Reply { admin().get("/leaks/{id}") }
 
@@ -61,7 +38,7 @@ fn copy_regrades(from: Int, to: Int) {
 
 // `slip` is the reply to the mistaken entry of `walk`, which was a survey of Elm.
 fn put_survey_right(crew: TestCrew, slip: scenarios.Reply, walk: Walk) {
-  take_back(crew, slip)
+  expect take_back(crew.supervisor.client, slip.int_at("segment_id"), slip.int_at("id")) == 204
   was_only_early =
     slip.int_at("segment_id") == elm and slip.text_at("surveyed_on") < walk.surveyed_on
   found = List
@@ -89,7 +66,8 @@ fn enter_two_months_late(crew: TestCrew) -> scenarios.Reply {
 }
 
 test "once a survey's day is put right, its new and rechecked leaks are reported" {
-  with_north(north => {
+  with_server_in_january(() => {
+    north = north_with(["Elm"])
     put_survey_right(north, enter_two_months_late(north), november_walk)
     expect reported() == ["No. 5, grade 2, due 2026-12-05", "No. 9, grade 2, due 2026-12-05"]
     expect next_survey(elm) == "2027-11-05"
@@ -102,7 +80,8 @@ test "once a survey's day is put right, its new and rechecked leaks are reported
 }
 
 test "a survey is put right after one of its leaks was repaired, and the other got worse" {
-  with_north(north => {
+  with_server_in_january(() => {
+    north = north_with(["Elm"])
     slip = enter_two_months_late(north)
     expect admin().post("/leaks/1/repair", `{}`).status() == 200
     expect regrade_on("2027-01-07", 2, 1).status() == 200
@@ -148,8 +127,9 @@ test "a survey that's put right hides no leak that would have been reported" (
   since: Grading?,
 ) {
   set_time_limit(5m)
-  with_north(north => {
-    (oak, ash) = (new_segment(north, "Oak"), new_segment(north, "Ash"))
+  with_server_in_january(() => {
+    north = north_with(["Elm", "Oak"])
+    ash = new_segment(north, "Ash")
     walks = [elm, oak].map(segment => {
       leak_id = new_leak(north, segment, old_grade, "2026-06-30", at: "old on {segment}")
       Walk {
@@ -189,7 +169,7 @@ test "a survey that's put right hides no leak that would have been reported" (
 // These two return the id of the leak's new record.
 fn record_outside_a_survey(crew: TestCrew, finding: Finding, day: Str) -> Int {
   survey = enter(crew, elm, Walk { surveyed_on: day, leaks: [finding] })
-  take_back(crew, survey)
+  expect take_back(crew.supervisor.client, elm, survey.int_at("id")) == 204
   survey.int_at("leaks.0.id")
 }
 
@@ -204,7 +184,8 @@ fn reopen(crew: TestCrew, id: Int) -> Int {
 const elm_is_late: Text = "survey Elm on 2026-11-01, late"
 
 test "a leak that was closed by mistake gets its deadline back, and its segment stays late" {
-  with_north(north => {
+  with_server_in_january(() => {
+    north = north_with(["Elm"])
     id = new_leak(north, elm, 3, "2025-11-01")
     expect regrade_on("2026-01-10", id, 2).status() == 200
     expect north.surveyor.client.post("/leaks/{id}/repair", `{}`).status() == 200
@@ -215,7 +196,8 @@ test "a leak that was closed by mistake gets its deadline back, and its segment 
 }
 
 test "a leak whose grade's interval has changed gets its deadline back under the old interval" {
-  with_north(north => {
+  with_server_in_january(() => {
+    north = north_with(["Elm"])
     id = new_leak(north, elm, 3, "2025-11-01")
     expect admin().post("/leaks/{id}/repair", `{}`).status() == 200
     set_grade(3, 24, :months)
@@ -229,7 +211,8 @@ test "a leak whose grade's interval has changed gets its deadline back under the
 }
 
 test "a leak that has come back is due from the day that it was seen, and its segment stays late" {
-  with_north(north => {
+  with_server_in_january(() => {
+    north = north_with(["Elm"])
     id = new_leak(north, elm, 3, "2025-11-01")
     expect admin().post("/leaks/{id}/repair", `{"repaired_on":"2025-12-01"}`).status() == 200
 
@@ -261,11 +244,15 @@ test "recording a leak again brings back what it had, and changes nothing about 
   seen_again: Grading,
 ) {
   set_time_limit(5m)
-  with_north(north => {
+  with_server_in_january(() => {
+    north = north_with(["Elm"])
     finding = Finding { grade: found.grade, location: "No. 5" }
     survey = enter(north, elm, Walk { surveyed_on: found.when.day, leaks: [finding] })
-    if was_taken_back { take_back(north, survey) }
-    if other_survey is some(when) { _ = enter(north, elm, Walk { surveyed_on: when.day }) }
+    if was_taken_back {
+      expect take_back(north.supervisor.client, elm, survey.int_at("id")) == 204
+    }
+
+    if other_survey is some(when) { _ = new_survey(north, elm, when.day) }
     for visit in regrades {
       expect regrade_on(visit.when.day, 1, visit.grade).status()
         == if visit.when.day < found.when.day { 409 } else { 200 }

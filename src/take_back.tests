@@ -5,34 +5,12 @@ import tasks
 import server/scenarios { TestClient, anonymous, becomes_true, kill, start }
 import server/test_db
 import ./helpers {
-  TestCrew, admin, all_records, mail_at_six, months, new_crew, new_leak, new_segment, plan_of,
-  plan_page_rows, reported_ids, test_keys, with_server_in_october,
+  admin, all_records, elm, mail_at_six, months, new_leak, new_survey, north_with, oak, plan_of,
+  plan_page_rows, reported_ids, take_back, test_keys, with_server_in_october,
 }
 
 with scenarios
 with Keys, keys.KeyChecks = test_keys()
-
-const elm = 1
-const oak = 2
-
-// It's 2026-10-01, and neither of North's segments has been surveyed.
-fn with_north(scene: fn(TestCrew)) {
-  with_server_in_october(() => {
-    north = new_crew("North")
-    expect new_segment(north, "Elm") == elm and new_segment(north, "Oak") == oak
-    scene(north)
-  })
-}
-
-// Returns the survey's id.
-fn enter(crew: TestCrew, segment: Int, day: Str) -> Int {
-  body = json.object().put("surveyed_on", day).finish()
-  crew.surveyor.client.post("/segments/{segment}/surveys", body).int_at("id")
-}
-
-fn take_back(client: TestClient, segment: Int, survey: Int) -> Int {
-  client.delete("/segments/{segment}/surveys/{survey}").status()
-}
 
 fn items_at(path: Str) -> List<json.Tree> {
   json.parse(admin().get(path).body).at("items").items().map(item => item.tree())
@@ -55,9 +33,10 @@ fn dates_of(segment: Int) -> Text {
 }
 
 test "a survey on the wrong segment is taken back, and entered where it belongs" {
-  with_north(north => {
-    first = enter(north, elm, "2025-10-10")
-    slip = enter(north, elm, "2026-09-28")
+  with_server_in_october(() => {
+    north = north_with(["Elm", "Oak"])
+    first = new_survey(north, elm, "2025-10-10")
+    slip = new_survey(north, elm, "2026-09-28")
     expect dates_of(elm) == "last 2026-09-28, next 2027-09-28" and due_by("2026-10-10") == [oak]
 
     expect take_back(north.supervisor.client, elm, slip) == 204
@@ -70,14 +49,15 @@ test "a survey on the wrong segment is taken back, and entered where it belongs"
     expect mail_at_six("North")
       .has("North: 0 late rechecks, 0 late surveys; coming: 0 repairs, 0 rechecks, 2 surveys")
 
-    expect enter(north, oak, "2026-09-28") > slip
+    expect new_survey(north, oak, "2026-09-28") > slip
     expect plan_of(admin()) == ["survey Elm on 2026-10-10"]
   })
 }
 
 test "the latest day that's left sets the next date, even if that has passed" {
-  with_north(north => {
-    ids = ["2026-09-01", "2024-09-01", "2025-09-01"].map(day => enter(north, elm, day))
+  with_server_in_october(() => {
+    north = north_with(["Elm", "Oak"])
+    ids = ["2026-09-01", "2024-09-01", "2025-09-01"].map(day => new_survey(north, elm, day))
     expect take_back(north.supervisor.client, elm, ids[1]) == 204
     expect dates_of(elm) == "last 2026-09-01, next 2027-09-01"
 
@@ -88,8 +68,9 @@ test "the latest day that's left sets the next date, even if that has passed" {
 }
 
 test "of two surveys on one day, the one that's left keeps its id and the next date" {
-  with_north(north => {
-    (first, second) = (enter(north, elm, "2026-09-28"), enter(north, elm, "2026-09-28"))
+  with_server_in_october(() => {
+    north = north_with(["Elm", "Oak"])
+    (first, second) = (new_survey(north, elm, "2026-09-28"), new_survey(north, elm, "2026-09-28"))
     expect take_back(admin(), elm, first) == 204
     expect surveys_of(elm) == ["{second} on 2026-09-28"]
     expect dates_of(elm) == "last 2026-09-28, next 2027-09-28"
@@ -97,8 +78,9 @@ test "of two surveys on one day, the one that's left keeps its id and the next d
 }
 
 test "a segment whose only survey is taken back counts as never surveyed, and can be deleted" {
-  with_north(north => {
-    expect take_back(north.supervisor.client, oak, enter(north, oak, "2026-09-28")) == 204
+  with_server_in_october(() => {
+    north = north_with(["Elm", "Oak"])
+    expect take_back(north.supervisor.client, oak, new_survey(north, oak, "2026-09-28")) == 204
     expect dates_of(oak) == "last none, next none" and surveys_of(oak).is_empty()
     expect plan_of(admin()) == ["survey Elm on 2026-10-01", "survey Oak on 2026-10-01"]
 
@@ -108,8 +90,9 @@ test "a segment whose only survey is taken back counts as never surveyed, and ca
 }
 
 test "the next date goes by the present interval, and outlasts a restart" {
-  with_north(north => {
-    (_, second) = (enter(north, elm, "2026-03-31"), enter(north, elm, "2026-09-28"))
+  with_server_in_october(() => {
+    north = north_with(["Elm", "Oak"])
+    (_, second) = (new_survey(north, elm, "2026-03-31"), new_survey(north, elm, "2026-09-28"))
     faster = json.object().put("interval", months(6)).finish()
     expect admin().patch("/segments/{elm}", faster).status() == 200
     expect take_back(north.supervisor.client, elm, second) == 204
@@ -122,7 +105,8 @@ test "the next date goes by the present interval, and outlasts a restart" {
 }
 
 test "it takes a supervisor's token and the survey's own segment, and a refusal changes nothing" {
-  with_north(north => {
+  with_server_in_october(() => {
+    north = north_with(["Elm", "Oak"])
     token = admin().post("/accounts/{north.supervisor.id}/token", "").text_at("token")
     sue = helpers.with_token("sue", token)
     cookie =
@@ -130,7 +114,7 @@ test "it takes a supervisor's token and the survey's own segment, and a refusal 
     browser = anonymous().with_header("cookie", cookie)
     expect browser.get("/reports/plan").status() == 200
 
-    id = enter(north, elm, "2026-09-28")
+    id = new_survey(north, elm, "2026-09-28")
     before = all_records()
     expect take_back(north.surveyor.client, elm, id) == 403
     expect take_back(browser, elm, id) == 401 and take_back(anonymous(), elm, id) == 401
@@ -153,7 +137,8 @@ fn all_about_leaks() -> List<Text> {
 }
 
 test "the leaks that a survey found stay on record, and keep their segment from being deleted" {
-  with_north(north => {
+  with_server_in_october(() => {
+    north = north_with(["Elm", "Oak"])
     (ann, sue) = (north.surveyor.client, north.supervisor.client)
     survey = ann.get("/leaks/{new_leak(north, elm, 1, "2026-09-28")}").int_at("survey_id")
     before = all_about_leaks()
@@ -172,7 +157,8 @@ test "the leaks that a survey found stay on record, and keep their segment from 
 }
 
 test "taking back a survey that made a leak overdue gives that leak no more time" {
-  with_north(north => {
+  with_server_in_october(() => {
+    north = north_with(["Elm", "Oak"])
     _ = new_leak(north, elm, 3, "2026-01-10")
     rise = `{"surveyed_on":"2026-09-28","rechecks":[{"leak_id":1,"grade":1}]}`
     survey = north.surveyor.client.post("/segments/{elm}/surveys", rise).int_at("id")
@@ -186,8 +172,9 @@ test "taking back a survey that made a leak overdue gives that leak no more time
 // ## Races, repeats and failures
 
 test "surveys that are taken back and entered at once leave the date of those that remain" {
-  with_north(north => {
-    for day in ["2026-01-01", "2026-08-01", "2026-09-01"] { _ = enter(north, elm, day) }
+  with_server_in_october(() => {
+    north = north_with(["Elm", "Oak"])
+    for day in ["2026-01-01", "2026-08-01", "2026-09-01"] { _ = new_survey(north, elm, day) }
     (ann, sue) = (north.surveyor.client, north.supervisor.client)
     calls = [
       sue.new_request("DELETE", "/segments/{elm}/surveys/3", ""),
@@ -204,8 +191,9 @@ test "surveys that are taken back and entered at once leave the date of those th
 }
 
 test "a segment isn't deleted with a leak that's found while its other survey is taken back" {
-  with_north(north => {
-    id = enter(north, oak, "2026-09-28")
+  with_server_in_october(() => {
+    north = north_with(["Elm", "Oak"])
+    id = new_survey(north, oak, "2026-09-28")
     (ann, sue) = (north.surveyor.client, north.supervisor.client)
     finding = `{"leaks":[{"grade":1,"location":"x"}]}`
     (found, deleted) = simulate(
@@ -225,7 +213,8 @@ test "a segment isn't deleted with a leak that's found while its other survey is
 }
 
 test "a survey that's sent again under its key stays taken back" {
-  with_north(north => {
+  with_server_in_october(() => {
+    north = north_with(["Elm", "Oak"])
     ann = north.surveyor.client.with_header("idempotency-key", "k")
     first = ann.post("/segments/{elm}/surveys", `{}`)
     expect take_back(admin(), elm, first.int_at("id")) == 204
@@ -236,8 +225,9 @@ test "a survey that's sent again under its key stays taken back" {
 
 test "whatever fails, a survey and its date are taken back together" {
   set_time_limit(5m)
-  with_north(north => {
-    (_, slip) = (enter(north, elm, "2025-10-10"), enter(north, elm, "2026-09-28"))
+  with_server_in_october(() => {
+    north = north_with(["Elm", "Oak"])
+    (_, slip) = (new_survey(north, elm, "2025-10-10"), new_survey(north, elm, "2026-09-28"))
     sue = north.supervisor.client.with_header("idempotency-key", "k")
     path = "/segments/{elm}/surveys/{slip}"
     _ = simulate(() => sue.delete(path))

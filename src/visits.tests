@@ -2,24 +2,16 @@ import keys
 import tasks
 import server/scenarios
 import ./helpers {
-  TestCrew, admin, is_accepted, is_refused_by, new_crew, new_leak, new_segment, reported_ids,
-  set_grade, set_usual_grades, test_keys, with_server,
+  admin, is_accepted, is_refused_by, new_crew, new_leak, new_segment, reported_ids, set_grade,
+  set_usual_grades, test_keys, with_mild_leak, with_server,
 }
 
 with scenarios
 with Keys, keys.KeyChecks = test_keys()
 
-// Leak 1 is of grade 3, was found on January 10, and is due on July 10.
-fn crew_with_mild_leak() -> TestCrew {
-  set_usual_grades()
-  north = new_crew("north")
-  _ = new_leak(north, new_segment(north, "Elm St"), 3, "2027-01-10")
-  north
-}
-
 test "a leak is regraded up and down, and then repaired" {
-  with_server(() => {
-    ann = crew_with_mild_leak().surveyor
+  with_mild_leak(north => {
+    ann = north.surveyor
     worse = ann.client.post("/leaks/1/regrade", `{"grade":2,"graded_on":"2027-01-20"}`)
     expect worse.text_at("deadline") == "2027-02-19" and worse.json_at("is_overdue") == "true"
 
@@ -41,8 +33,8 @@ test "a leak is regraded up and down, and then repaired" {
 }
 
 test "a visit is refused if its day, its grade or its crew is wrong" {
-  with_server(() => {
-    (ann, bo) = (crew_with_mild_leak().surveyor.client, new_crew("south").surveyor.client)
+  with_mild_leak(north => {
+    (ann, bo) = (north.surveyor.client, new_crew("south").surveyor.client)
     expect ann.post("/leaks/1/regrade", `{"grade":4}`).status() == 400
     expect ann.post("/leaks/1/regrade", `{"grade":1,"graded_on":"2027-03-02"}`).status() == 400
     expect ann.post("/leaks/1/repair", `{"repaired_on":"2027-03-02"}`).status() == 400
@@ -57,8 +49,8 @@ test "a visit is refused if its day, its grade or its crew is wrong" {
 }
 
 test "of regrades at the same time, the worst sets the deadline, and of repairs, one counts" {
-  with_server(() => {
-    ann = crew_with_mild_leak().surveyor.client
+  with_mild_leak(north => {
+    ann = north.surveyor.client
     (regrades, repairs) = simulate(
       only: [],
       () => (
@@ -211,8 +203,8 @@ test "late regrades at the same time count in the order that they're listed" {
 // ## The database's checks
 
 test "the database refuses to move a deadline wrongly, or to reopen a leak" {
-  with_server(() => {
-    ann = crew_with_mild_leak().surveyor.client
+  with_mild_leak(north => {
+    ann = north.surveyor.client
     rule = "deadline_moves_only_on_a_rise"
     expect is_refused_by(rule, "update leak set deadline = deadline + 1")
     expect is_refused_by(rule, "update leak set deadline = deadline - 1")
