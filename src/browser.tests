@@ -5,25 +5,12 @@ import server/scenarios {
 }
 import server/test_db
 import ./helpers {
-  add_person, admin, admin_token, new_crew, new_leak, new_segment, set_usual_grades, test_keys,
-  with_server, with_token,
+  add_person, admin, admin_token, cookie_in, new_cookie, new_crew, new_leak, new_segment, new_token,
+  set_usual_grades, test_keys, with_cookie, with_server, with_token,
 }
 
 with scenarios
 with Keys, keys.KeyChecks = test_keys()
-
-fn new_token(id: Int) -> Text { admin().post("/accounts/{id}/token", "").text_at("token") }
-
-fn cookie_in(reply: scenarios.Reply) -> Text {
-  copy reply.header("set-cookie").cut(';').0.trim_prefix("token=")
-}
-
-fn new_cookie(token: Str) -> Text {
-  cookie_in(anonymous().post("/sign-in", "token={token}", :form))
-}
-
-// It goes on sending the cookie whatever it's told, as someone who has copied one would.
-fn with_cookie(value: Str) -> TestClient { anonymous().with_header("cookie", "token={value}") }
 
 const reports: List<Text> = ["/reports/overdue", "/reports/plan", "/reports/leaks.csv"]
 

@@ -3,8 +3,8 @@ import keys
 import tasks
 import server/scenarios { TestClient, checkpoint, move_clock }
 import ./helpers {
-  TestCrew, add_person, admin, new_crew, new_leak, new_segment, overdue_lines_of_mail, reported_ids,
-  set_usual_grades, test_keys, until_six, with_server,
+  TestCrew, add_person, admin, ids_in, new_crew, new_leak, new_segment, overdue_lines_of_mail,
+  reported_ids, set_usual_grades, test_keys, until_six, with_server,
 }
 
 with scenarios
@@ -27,11 +27,6 @@ fn give(path: Str, crew_id: Int?) {
   expect admin().patch(path, body).status() == 200
 }
 
-fn listed(client: TestClient, path: Str) -> List<Int> {
-  page = client.get(path)
-  List.filled_by(page.int_at("items.size"), i => page.int_at("items.{i}.id"))
-}
-
 const reads_of_elm: List<Text> = [
   "/segments/1", "/segments/1/surveys", "/leaks/1", "/leaks/1/visits", "/leaks/2",
   "/leaks/2/visits",
@@ -40,7 +35,7 @@ const reads_of_elm: List<Text> = [
 fn expect_no_way_to_elm(client: TestClient) {
   filing = admin().get("/reports/leaks.csv").body
   for path in reads_of_elm { expect client.get(path).status() == 404 }
-  expect listed(client, "/leaks?segment_id=1").is_empty()
+  expect ids_in(client.get("/leaks?segment_id=1")).is_empty()
   expect client.post("/segments/1/surveys", `{"leaks":[{"grade":1,"location":"x"}]}`).status()
     == 404
 
@@ -97,9 +92,9 @@ test "a crew that loses a segment loses all that it recorded there, and the new 
 
     give("/segments/1", south.id)
     expect_no_way_to_elm(ann)
-    expect listed(ann, "/segments") == [2] and listed(ann, "/leaks") == [3]
-    expect listed(ann, "/segments?crew_id={south.id}").is_empty()
-    expect listed(bo, "/segments") == [1] and listed(bo, "/leaks") == [1, 2]
+    expect ids_in(ann.get("/segments")) == [2] and ids_in(ann.get("/leaks")) == [3]
+    expect ids_in(ann.get("/segments?crew_id={south.id}")).is_empty()
+    expect ids_in(bo.get("/segments")) == [1] and ids_in(bo.get("/leaks")) == [1, 2]
     expect_use_of_elm(bo)
   })
 }
@@ -113,7 +108,8 @@ test "a surveyor who moves has the new crew's work at once, and none of the old 
     give("/accounts/{bo.id}", north.id)
 
     expect_no_way_to_elm(ann.client)
-    expect listed(ann.client, "/segments") == [3] and listed(ann.client, "/leaks") == [oak_leak]
+    expect ids_in(ann.client.get("/segments")) == [3]
+      and ids_in(ann.client.get("/leaks")) == [oak_leak]
     expect ann.client.post("/leaks/{oak_leak}/repair", `{}`).status() == 200
     expect bo.client.get("/leaks/1/visits").int_at("items.0.visited_by") == ann.id
     expect_use_of_elm(bo.client)
@@ -126,8 +122,8 @@ test "a surveyor with no crew reaches nothing, until they join one" {
     give("/accounts/{north.surveyor.id}", none)
     for person in [north.surveyor, add_person("newcomer", "surveyor")] {
       expect_no_way_to_elm(person.client)
-      expect listed(person.client, "/segments").is_empty()
-      expect listed(person.client, "/leaks").is_empty()
+      expect ids_in(person.client.get("/segments")).is_empty()
+      expect ids_in(person.client.get("/leaks")).is_empty()
 
       give("/accounts/{person.id}", north.id)
       expect_use_of_elm(person.client)

@@ -7,7 +7,7 @@ import sql
 import time { Date }
 import server/db { Schema }
 import server/scenarios {
-  TestClient, as_user, becomes_true, last_as_reply, mail_relay_address, move_clock,
+  TestClient, anonymous, as_user, becomes_true, last_as_reply, mail_relay_address, move_clock,
 }
 import server/test_db
 import ./database
@@ -71,13 +71,27 @@ pub fn with_token(name: Str, token: Str) -> TestClient {
 
 pub fn admin() -> TestClient { with_token("admin", admin_token) }
 
+// The account's last token stops working.
+pub fn new_token(id: Int) -> Text { admin().post("/accounts/{id}/token", "").text_at("token") }
+
+pub fn cookie_in(reply: scenarios.Reply) -> Text {
+  copy reply.header("set-cookie").cut(';').0.trim_prefix("token=")
+}
+
+pub fn new_cookie(token: Str) -> Text {
+  cookie_in(anonymous().post("/sign-in", "token={token}", :form))
+}
+
+// It goes on sending the cookie whatever it's told, as someone who has copied one would.
+pub fn with_cookie(value: Str) -> TestClient { anonymous().with_header("cookie", "token={value}") }
+
 pub data Person { id: Int, client: TestClient }
 
 // Their address is NAME@gas.example.
 pub fn add_person(name: Str, role: Str, crew_id: Int? = none) -> Person {
   body = json.object().put("name", name).put("role", role).put("email", "{name}@gas.example")
   id = admin().post("/accounts", body.put("crew_id", crew_id).finish()).int_at("id")
-  Person { id, client: with_token(name, admin().post("/accounts/{id}/token", "").text_at("token")) }
+  Person { id, client: with_token(name, new_token(id)) }
 }
 
 pub fn set_grade(number: Int, count: Count, unit: Unit, recheck: Interval? = none) {
@@ -205,6 +219,13 @@ pub fn north_with_work() -> TestCrew {
   expect regrade_on("2026-04-15", 2, 2).status() == 200
   north
 }
+
+// A field of each item on one page of a list.
+pub fn column<T: Json + Owned>(list: scenarios.Reply, field: Str) -> List<T> {
+  List.filled_by(list.int_at("items.size"), i => json.decode<T>(list.json_at("items.{i}.{field}")))
+}
+
+pub fn ids_in(list: scenarios.Reply) -> List<Int> { column<Int>(list, "id") }
 
 // The leaks in the overdue report, in its order.
 pub fn reported_ids() -> List<Int> {

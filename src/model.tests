@@ -5,8 +5,8 @@ import time { Date }
 import server/scenarios { TestClient, becomes_true, checkpoint, kill, move_clock, start, wait }
 import server/test_db
 import ./helpers {
-  TestCrew, admin, date, enter, first_day, mails_to, new_crew, new_segment, plan_page_rows,
-  set_grade, take_back, test_keys, with_server,
+  TestCrew, admin, column, date, first_day, ids_in, mails_to, new_crew, new_segment, plan_page_rows,
+  set_grade, test_keys, with_server,
 }
 import ./intervals { Interval, Unit }
 
@@ -453,28 +453,23 @@ fn Model.check_filing(self) {
   })
 }
 
-// A field of each item in a list, as JSON.
-fn column(list: scenarios.Reply, field: Str) -> List<Text> {
-  List.filled_by(list.int_at("items.size"), i => list.json_at("items.{i}.{field}"))
-}
-
 fn Model.check_lists(self, by: Worker) {
   (client, own) = (@client(by), @leaks.filter(leak => @reaches(by, leak.segment)))
   leaks = client.get("/leaks")
-  expect column(leaks, "id") == own.map(leak => "{leak.id}")
-  expect column(leaks, "deadline") == own.map(leak => "\"{leak.due}\"")
-  expect column(leaks, "is_overdue") == own.map(leak => "{@is_late(leak)}")
+  expect ids_in(leaks) == own.map(leak => leak.id)
+  expect column<Date>(leaks, "deadline") == own.map(leak => leak.due)
+  expect column<Bool>(leaks, "is_overdue") == own.map(leak => @is_late(leak))
   rechecks =
     json.parse(leaks.body).at("items").items().map(leak => leak.at("next_recheck_on").opt_text())
   expect rechecks == own.map(leak => @next_recheck(leak).map(day => "{day}"))
 
-  var due = List<Text>()
+  var due = List<Int>()
   for i, segment in @segments {
     is_due = (segment.next_survey() else @today) <= @today
-    if is_due and @reaches(by, i) { due.push("{segment.id}") }
+    if is_due and @reaches(by, i) { due.push(segment.id) }
   }
 
-  expect column(client.get("/segments?due_by={@today}"), "id") == due
+  expect ids_in(client.get("/segments?due_by={@today}")) == due
 }
 
 fn Model.check_plan(self, by: Worker, query: Str, expected: [ModelWork]) {
@@ -520,9 +515,9 @@ fn Model.check_plan_page(self) {
 fn Model.check_visits(self) {
   for leak in @leaks {
     visits = admin().get("/leaks/{leak.id}/visits")
-    expect column(visits, "visited_on") == leak.visits.map(visit => "\"{visit.day}\"")
-    expect column(visits, "grade") == leak.visits.map(visit => "{visit.grade}")
-    expect column(visits, "deadline") == leak.visits.map(visit => "\"{visit.due}\"")
+    expect column<Date>(visits, "visited_on") == leak.visits.map(visit => visit.day)
+    expect column<Level>(visits, "grade") == leak.visits.map(visit => visit.grade)
+    expect column<Date>(visits, "deadline") == leak.visits.map(visit => visit.due)
   }
 }
 
@@ -539,8 +534,8 @@ fn Model.check_next_surveys(self) {
 fn Model.check_surveys(self) {
   for segment in @segments {
     (listed, kept) = (admin().get("/segments/{segment.id}/surveys"), segment.surveys.reversed())
-    expect column(listed, "id") == kept.map(survey => "{survey.id}")
-    expect column(listed, "surveyed_on") == kept.map(survey => "\"{survey.day}\"")
+    expect ids_in(listed) == kept.map(survey => survey.id)
+    expect column<Date>(listed, "surveyed_on") == kept.map(survey => survey.day)
   }
 }
 

@@ -4,7 +4,7 @@ import keys
 import url
 import server/scenarios { anonymous, fill_in_path, served_routes }
 import server/test_db
-import ./helpers { admin, all_records, test_keys, with_mild_leak, with_token }
+import ./helpers { admin, all_records, new_token, test_keys, with_mild_leak, with_token }
 
 with scenarios
 with Keys, keys.KeyChecks = test_keys()
@@ -138,7 +138,7 @@ test "a write that's sent again with an unknown option doesn't get its first rep
 
 test "signing in and out ignores any option, but a browser's report doesn't" {
   with_mild_leak(north => {
-    token = admin().post("/accounts/{north.supervisor.id}/token", "").text_at("token")
+    token = new_token(north.supervisor.id)
     var browser = anonymous().with_cookies()
     expect browser.get("/sign-in?x=1").status() == 200
     expect browser.post("/sign-in?x=1", "token={token}").contains("End of the report")

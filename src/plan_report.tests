@@ -1,7 +1,7 @@
 import keys
 import server/scenarios { anonymous }
 import ./helpers {
-  admin, new_crew, new_leak, new_segment, north_with_work, plan_page_rows, test_keys,
+  admin, new_crew, new_leak, new_segment, new_token, north_with_work, plan_page_rows, test_keys,
   with_server_in_october,
 }
 
@@ -20,7 +20,7 @@ const norths_rows: List<Text> = [
 test "a supervisor's browser opens the plan's page, and the two reports link to each other" {
   with_server_in_october(() => {
     north = north_with_work()
-    token = admin().post("/accounts/{north.supervisor.id}/token", "").text_at("token")
+    token = new_token(north.supervisor.id)
     var browser = anonymous().with_cookies()
     expect browser.post("/sign-in", "token={token}").body.contains(`<a href="/reports/plan">`)
 

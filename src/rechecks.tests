@@ -20,21 +20,21 @@ fn find_leak(grade: Int, day: Str) {
   expect admin().post("/segments/1/surveys", `{}`).status() == 201
 }
 
-fn dates_in(leak: Str) -> Text {
+fn leak_dates_in(leak: Str) -> Text {
   fields = json.parse(leak)
   "due {fields.at("deadline").text()}, recheck {fields.at("next_recheck_on").opt_text() else "never"}"
 }
 
-fn dates_of(id: Int) -> Text { dates_in(admin().get("/leaks/{id}").body) }
+fn leak_dates(id: Int) -> Text { leak_dates_in(admin().get("/leaks/{id}").body) }
 
 test "a regrade to the same grade counts as a recheck, and moves no deadline" {
   with_server_in_october(() => {
     find_leak(2, "2026-03-31")
-    expect dates_of(1) == "due 2027-03-31, recheck 2026-09-30" and reported_ids().is_empty()
+    expect leak_dates(1) == "due 2027-03-31, recheck 2026-09-30" and reported_ids().is_empty()
     expect plan_of(admin()) == ["recheck 1 on 2026-09-30, late"]
 
     rechecked = admin().post("/leaks/1/regrade", `{"grade":2}`)
-    expect dates_in(rechecked.body) == "due 2027-03-31, recheck 2027-04-01"
+    expect leak_dates_in(rechecked.body) == "due 2027-03-31, recheck 2027-04-01"
     expect admin().get("/leaks").json_at("items.0") == rechecked.body
     expect plan_of(admin()).is_empty()
   })
@@ -43,11 +43,15 @@ test "a regrade to the same grade counts as a recheck, and moves no deadline" {
 test "the next recheck goes by the present grade and its day, until the leak is repaired" {
   with_server_in_october(() => {
     find_leak(3, "2026-01-15")
-    expect dates_in(regrade_on("2026-06-10", 1, 2).body) == "due 2027-06-10, recheck 2026-12-10"
-    expect dates_in(regrade_on("2026-08-01", 1, 3).body) == "due 2027-06-10, recheck 2027-08-01"
-    expect dates_in(regrade_on("2026-07-01", 1, 1).body) == "due 2026-07-01, recheck 2027-08-01"
-    expect dates_in(admin().post("/leaks/1/repair", `{}`).body) == "due 2026-07-01, recheck never"
-    expect dates_of(1) == "due 2026-07-01, recheck never"
+    expect leak_dates_in(regrade_on("2026-06-10", 1, 2).body)
+      == "due 2027-06-10, recheck 2026-12-10"
+    expect leak_dates_in(regrade_on("2026-08-01", 1, 3).body)
+      == "due 2027-06-10, recheck 2027-08-01"
+    expect leak_dates_in(regrade_on("2026-07-01", 1, 1).body)
+      == "due 2026-07-01, recheck 2027-08-01"
+    expect leak_dates_in(admin().post("/leaks/1/repair", `{}`).body)
+      == "due 2026-07-01, recheck never"
+    expect leak_dates(1) == "due 2026-07-01, recheck never"
     expect plan_of(admin(), "through=2027-09-30").is_empty()
   })
 }
@@ -57,14 +61,14 @@ test "a change to a grade's recheck reaches the leaks on record, and moves no de
     no_recheck = `{"interval":{"count":24,"unit":"months"},"recheck":null}`
     expect admin().put("/grades/3", no_recheck).status() == 200
     find_leak(3, "2025-06-01")
-    expect dates_of(1) == "due 2027-06-01, recheck never"
+    expect leak_dates(1) == "due 2027-06-01, recheck never"
 
     set_grade(3, 24, :months, recheck: months(12))
-    expect dates_of(1) == "due 2027-06-01, recheck 2026-06-01"
+    expect leak_dates(1) == "due 2027-06-01, recheck 2026-06-01"
     expect plan_of(admin()) == ["recheck 1 on 2026-06-01, late"]
 
     expect admin().put("/grades/3", no_recheck).status() == 200
-    expect dates_of(1) == "due 2027-06-01, recheck never" and plan_of(admin()).is_empty()
+    expect leak_dates(1) == "due 2027-06-01, recheck never" and plan_of(admin()).is_empty()
   })
 }
 
@@ -73,7 +77,7 @@ test "an overdue leak stays in the report, whatever is done about its rechecks" 
     find_leak(2, "2025-09-30")
     expect regrade_on("2026-10-01", 1, each(1, 2, 3)).status() == 200
     for grade in 1..=3 { set_grade(grade, 9999, :months, recheck: months(9999)) }
-    expect dates_of(1) == "due 2026-09-30, recheck 2860-01-01" and reported_ids() == [1]
+    expect leak_dates(1) == "due 2026-09-30, recheck 2860-01-01" and reported_ids() == [1]
   })
 }
 
@@ -97,14 +101,14 @@ test "a survey regrades the leaks that it names, and no others" {
     ann = north_with_work().surveyor
     survey = ann.client.post(survey_ash, survey_of([1, 2]))
     expect survey.status() == 201 and survey.int_at("rechecked.size") == 2
-    expect dates_in(survey.json_at("rechecked.0")) == "due 2027-10-01, recheck 2027-04-01"
-    expect dates_in(survey.json_at("rechecked.1")) == "due 2026-10-15, recheck 2027-04-01"
-    expect dates_in(survey.json_at("leaks.0")) == "due 2028-10-01, recheck 2027-10-01"
+    expect leak_dates_in(survey.json_at("rechecked.0")) == "due 2027-10-01, recheck 2027-04-01"
+    expect leak_dates_in(survey.json_at("rechecked.1")) == "due 2026-10-15, recheck 2027-04-01"
+    expect leak_dates_in(survey.json_at("leaks.0")) == "due 2028-10-01, recheck 2027-10-01"
     for i in 0..2 {
       expect admin().get("/leaks/{i + 1}").body == survey.json_at("rechecked.{i}")
     }
 
-    expect dates_of(3) == "due 2027-04-16, recheck 2026-10-16" and visit_counts() == [1, 2, 0, 0]
+    expect leak_dates(3) == "due 2027-04-16, recheck 2026-10-16" and visit_counts() == [1, 2, 0, 0]
     expect admin().get("/leaks/1/visits").json_at("items.0")
       == "\{\"id\":2,\"visited_on\":\"2026-10-01\",\"visited_by\":{ann.id},"
         + `"outcome":"regraded","grade":2,"deadline":"2027-10-01"}`
@@ -118,8 +122,8 @@ test "a survey that's entered late makes late regrades" {
     _ = regrade_on("2026-08-01", 1, 3)
     _ = ann.post("/leaks/2/repair", `{}`)
     survey = ann.post(survey_ash, survey_of([2, 1], "2026-06-01"))
-    expect dates_in(survey.json_at("rechecked.0")) == "due 2026-10-15, recheck never"
-    expect dates_in(survey.json_at("rechecked.1")) == "due 2027-06-01, recheck 2027-08-01"
+    expect leak_dates_in(survey.json_at("rechecked.0")) == "due 2026-10-15, recheck never"
+    expect leak_dates_in(survey.json_at("rechecked.1")) == "due 2027-06-01, recheck 2027-08-01"
   })
 }
 

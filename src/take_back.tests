@@ -5,27 +5,23 @@ import tasks
 import server/scenarios { TestClient, anonymous, becomes_true, kill, start }
 import server/test_db
 import ./helpers {
-  admin, all_records, elm, mail_at_six, months, new_leak, new_survey, north_with, oak, plan_of,
-  plan_page_rows, reported_ids, take_back, test_keys, with_server_in_october,
+  admin, all_records, column, elm, ids_in, mail_at_six, months, new_cookie, new_leak, new_survey,
+  new_token, north_with, oak, plan_of, plan_page_rows, reported_ids, take_back, test_keys,
+  with_cookie, with_server_in_october, with_token,
 }
 
 with scenarios
 with Keys, keys.KeyChecks = test_keys()
 
-fn items_at(path: Str) -> List<json.Tree> {
-  json.parse(admin().get(path).body).at("items").items().map(item => item.tree())
-}
-
 fn surveys_of(segment: Int) -> List<Text> {
-  items_at("/segments/{segment}/surveys")
-    .map(survey => "{survey.at("id").int()} on {survey.at("surveyed_on").text()}")
+  list = admin().get("/segments/{segment}/surveys")
+  (ids, days) = (ids_in(list), column<Text>(list, "surveyed_on"))
+  List.filled_by(ids.size, i => "{ids[i]} on {days[i]}")
 }
 
-fn due_by(day: Str) -> List<Int> {
-  items_at("/segments?due_by={day}").map(segment => segment.at("id").int())
-}
+fn due_by(day: Str) -> List<Int> { ids_in(admin().get("/segments?due_by={day}")) }
 
-fn dates_of(segment: Int) -> Text {
+fn schedule_of(segment: Int) -> Text {
   shown = json.parse(admin().get("/segments/{segment}").body)
   last = shown.at("schedule").at("last_surveyed_on").opt_text() else "none"
   next = shown.at("schedule").at("next_survey_on").opt_text() else "none"
@@ -37,11 +33,11 @@ test "a survey on the wrong segment is taken back, and entered where it belongs"
     north = north_with(["Elm", "Oak"])
     first = new_survey(north, elm, "2025-10-10")
     slip = new_survey(north, elm, "2026-09-28")
-    expect dates_of(elm) == "last 2026-09-28, next 2027-09-28" and due_by("2026-10-10") == [oak]
+    expect schedule_of(elm) == "last 2026-09-28, next 2027-09-28" and due_by("2026-10-10") == [oak]
 
     expect take_back(north.supervisor.client, elm, slip) == 204
     expect surveys_of(elm) == ["{first} on 2025-10-10"]
-    expect dates_of(elm) == "last 2025-10-10, next 2026-10-10"
+    expect schedule_of(elm) == "last 2025-10-10, next 2026-10-10"
     expect due_by("2026-10-10") == [elm, oak] and due_by("2026-10-09") == [oak]
     expect plan_of(admin()) == ["survey Oak on 2026-10-01", "survey Elm on 2026-10-10"]
     expect plan_page_rows(admin().get("/reports/plan"))
@@ -59,10 +55,10 @@ test "the latest day that's left sets the next date, even if that has passed" {
     north = north_with(["Elm", "Oak"])
     ids = ["2026-09-01", "2024-09-01", "2025-09-01"].map(day => new_survey(north, elm, day))
     expect take_back(north.supervisor.client, elm, ids[1]) == 204
-    expect dates_of(elm) == "last 2026-09-01, next 2027-09-01"
+    expect schedule_of(elm) == "last 2026-09-01, next 2027-09-01"
 
     expect take_back(north.supervisor.client, elm, ids[0]) == 204
-    expect dates_of(elm) == "last 2025-09-01, next 2026-09-01"
+    expect schedule_of(elm) == "last 2025-09-01, next 2026-09-01"
     expect plan_of(admin()) == ["survey Elm on 2026-09-01, late", "survey Oak on 2026-10-01"]
   })
 }
@@ -73,7 +69,7 @@ test "of two surveys on one day, the one that's left keeps its id and the next d
     (first, second) = (new_survey(north, elm, "2026-09-28"), new_survey(north, elm, "2026-09-28"))
     expect take_back(admin(), elm, first) == 204
     expect surveys_of(elm) == ["{second} on 2026-09-28"]
-    expect dates_of(elm) == "last 2026-09-28, next 2027-09-28"
+    expect schedule_of(elm) == "last 2026-09-28, next 2027-09-28"
   })
 }
 
@@ -81,7 +77,7 @@ test "a segment whose only survey is taken back counts as never surveyed, and ca
   with_server_in_october(() => {
     north = north_with(["Elm", "Oak"])
     expect take_back(north.supervisor.client, oak, new_survey(north, oak, "2026-09-28")) == 204
-    expect dates_of(oak) == "last none, next none" and surveys_of(oak).is_empty()
+    expect schedule_of(oak) == "last none, next none" and surveys_of(oak).is_empty()
     expect plan_of(admin()) == ["survey Elm on 2026-10-01", "survey Oak on 2026-10-01"]
 
     expect north.supervisor.client.delete("/segments/{oak}").status() == 204
@@ -96,22 +92,19 @@ test "the next date goes by the present interval, and outlasts a restart" {
     faster = json.object().put("interval", months(6)).finish()
     expect admin().patch("/segments/{elm}", faster).status() == 200
     expect take_back(north.supervisor.client, elm, second) == 204
-    expect dates_of(elm) == "last 2026-03-31, next 2026-09-30"
+    expect schedule_of(elm) == "last 2026-03-31, next 2026-09-30"
 
     kill()
     start([])
-    expect dates_of(elm) == "last 2026-03-31, next 2026-09-30"
+    expect schedule_of(elm) == "last 2026-03-31, next 2026-09-30"
   })
 }
 
 test "it takes a supervisor's token and the survey's own segment, and a refusal changes nothing" {
   with_server_in_october(() => {
     north = north_with(["Elm", "Oak"])
-    token = admin().post("/accounts/{north.supervisor.id}/token", "").text_at("token")
-    sue = helpers.with_token("sue", token)
-    cookie =
-      copy anonymous().post("/sign-in", "token={token}", :form).header("set-cookie").cut(';').0
-    browser = anonymous().with_header("cookie", cookie)
+    token = new_token(north.supervisor.id)
+    (sue, browser) = (with_token("sue", token), with_cookie(new_cookie(token)))
     expect browser.get("/reports/plan").status() == 200
 
     id = new_survey(north, elm, "2026-09-28")
@@ -120,7 +113,7 @@ test "it takes a supervisor's token and the survey's own segment, and a refusal 
     expect take_back(browser, elm, id) == 401 and take_back(anonymous(), elm, id) == 401
     expect take_back(sue, oak, id) == 404 and take_back(sue, 99, id) == 404
     expect take_back(sue, elm, 99) == 404 and take_back(sue, elm, Int.max_value()) == 404
-    expect all_records() == before and dates_of(elm) == "last 2026-09-28, next 2027-09-28"
+    expect all_records() == before and schedule_of(elm) == "last 2026-09-28, next 2027-09-28"
 
     expect take_back(sue, elm, id) == 204
     after = all_records()
@@ -143,7 +136,7 @@ test "the leaks that a survey found stay on record, and keep their segment from 
     survey = ann.get("/leaks/{new_leak(north, elm, 1, "2026-09-28")}").int_at("survey_id")
     before = all_about_leaks()
     expect take_back(sue, elm, survey) == 204
-    expect dates_of(elm) == "last none, next none" and surveys_of(elm).is_empty()
+    expect schedule_of(elm) == "last none, next none" and surveys_of(elm).is_empty()
     expect all_about_leaks() == before and reported_ids() == [1]
     expect plan_of(ann)
       == ["repair 1 on 2026-09-28, late", "survey Elm on 2026-10-01", "survey Oak on 2026-10-01"]
@@ -164,7 +157,7 @@ test "taking back a survey that made a leak overdue gives that leak no more time
     survey = north.surveyor.client.post("/segments/{elm}/surveys", rise).int_at("id")
     before = all_about_leaks()
     expect take_back(north.supervisor.client, elm, survey) == 204
-    expect dates_of(elm) == "last 2026-01-10, next 2027-01-10"
+    expect schedule_of(elm) == "last 2026-01-10, next 2027-01-10"
     expect all_about_leaks() == before and reported_ids() == [1]
   })
 }
@@ -186,7 +179,7 @@ test "surveys that are taken back and entered at once leave the date of those th
 
     statuses = simulate(only: [], () => tasks.map_index(5, i => calls[i].send().status()))
     expect statuses[..2].sorted() == [204, 404] and statuses[2..] == [204, 201, 200]
-    expect dates_of(elm) == "last 2026-03-31, next 2026-09-30" and surveys_of(elm).size == 2
+    expect schedule_of(elm) == "last 2026-03-31, next 2026-09-30" and surveys_of(elm).size == 2
   })
 }
 
@@ -219,7 +212,7 @@ test "a survey that's sent again under its key stays taken back" {
     first = ann.post("/segments/{elm}/surveys", `{}`)
     expect take_back(admin(), elm, first.int_at("id")) == 204
     expect ann.post("/segments/{elm}/surveys", `{}`).body == first.body
-    expect dates_of(elm) == "last none, next none" and surveys_of(elm).is_empty()
+    expect schedule_of(elm) == "last none, next none" and surveys_of(elm).is_empty()
   })
 }
 
@@ -238,6 +231,6 @@ test "whatever fails, a survey and its date are taken back together" {
     expect saved[0].map(cell => cell else "").join(" ") is "false 2027-09-28" | "true 2026-10-10"
 
     expect becomes_true(5m, () => sue.delete(path).end is :status(204))
-    expect dates_of(elm) == "last 2025-10-10, next 2026-10-10"
+    expect schedule_of(elm) == "last 2025-10-10, next 2026-10-10"
   })
 }

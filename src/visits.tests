@@ -2,8 +2,8 @@ import keys
 import tasks
 import server/scenarios
 import ./helpers {
-  admin, is_accepted, is_refused_by, new_crew, new_leak, new_segment, reported_ids, set_grade,
-  set_usual_grades, test_keys, with_mild_leak, with_server,
+  admin, is_accepted, is_refused_by, new_crew, new_leak, new_segment, regrade_on, reported_ids,
+  set_grade, set_usual_grades, test_keys, with_mild_leak, with_server,
 }
 
 with scenarios
@@ -78,14 +78,11 @@ fn with_last_years_leaks(scene: fn()) {
   })
 }
 
-fn send_regrade(id: Int, grade: Int, day: Str) -> scenarios.Reply {
-  admin().post("/leaks/{id}/regrade", "\{\"grade\":{grade},\"graded_on\":\"2026-{day}\"}")
+fn repair_on(day: Str, id: Int) -> scenarios.Reply {
+  admin().post("/leaks/{id}/repair", "\{\"repaired_on\":\"{day}\"}")
 }
 
-fn send_repair(id: Int, day: Str) -> scenarios.Reply {
-  admin().post("/leaks/{id}/repair", "\{\"repaired_on\":\"2026-{day}\"}")
-}
-
+// Its days leave out the year.
 fn describe(reply: scenarios.Reply, day_field: Str = "graded_on", at: Str = "") -> Text {
   (grade, day) = (reply.int_at("{at}grade"), reply.text_at("{at}{day_field}"))
   "grade {grade} on {day}, due {reply.text_at("{at}deadline")}".replace("2026-", "")
@@ -98,8 +95,8 @@ fn visits_to(id: Int) -> List<Text> {
 
 test "a rise that's entered after a later recheck sets the deadline, but not the grade" {
   with_last_years_leaks(() => {
-    _ = send_regrade(1, 3, "04-07")
-    late = send_regrade(1, 1, "04-06")
+    _ = regrade_on("2026-04-07", 1, 3)
+    late = regrade_on("2026-04-06", 1, 1)
     expect late.status() == 200 and describe(late) == "grade 3 on 04-07, due 04-06"
     expect visits_to(1) == ["grade 3 on 04-07, due 09-01", "grade 1 on 04-06, due 04-06"]
   })
@@ -107,39 +104,42 @@ test "a rise that's entered after a later recheck sets the deadline, but not the
 
 test "a late rise leaves the sooner of the two deadlines" {
   with_last_years_leaks(() => {
-    for id in [1, 2] { _ = send_regrade(id, 1, "05-20") }
-    expect describe(send_regrade(1, 2, "04-01")) == "grade 1 on 05-20, due 05-01"
-    expect describe(send_regrade(2, 2, "05-10")) == "grade 1 on 05-20, due 05-20"
+    for id in [1, 2] { _ = regrade_on("2026-05-20", id, 1) }
+    expect describe(regrade_on("2026-04-01", 1, 2)) == "grade 1 on 05-20, due 05-01"
+    expect describe(regrade_on("2026-05-10", 2, 2)) == "grade 1 on 05-20, due 05-20"
   })
 }
 
 test "a late regrade to the grade that the leak had on that day is no rise" {
   with_last_years_leaks(() => {
-    _ = send_regrade(1, 2, "04-01")
-    _ = send_regrade(1, 3, "04-20")
+    _ = regrade_on("2026-04-01", 1, 2)
+    _ = regrade_on("2026-04-20", 1, 3)
     set_grade(2, 5, :days)
-    expect describe(send_regrade(1, 2, "04-10")) == "grade 3 on 04-20, due 05-01"
+    expect describe(regrade_on("2026-04-10", 1, 2)) == "grade 3 on 04-20, due 05-01"
   })
 }
 
 test "within a day, regrades count as they're entered, and earlier entries aren't redone" {
   with_last_years_leaks(() => {
-    _ = send_regrade(1, 3, "04-20")
-    _ = send_regrade(1, 2, "04-10")
+    _ = regrade_on("2026-04-20", 1, 3)
+    _ = regrade_on("2026-04-10", 1, 2)
     set_grade(2, 5, :days)
-    expect describe(send_regrade(1, 2, "04-10")) == "grade 3 on 04-20, due 05-10"
-    expect describe(send_regrade(1, 3, "04-10")) == "grade 3 on 04-20, due 05-10"
-    expect describe(send_regrade(1, 3, "04-05")) == "grade 3 on 04-20, due 05-10"
-    expect describe(send_regrade(1, 2, "04-10")) == "grade 3 on 04-20, due 04-15"
-    expect describe(send_regrade(1, 1, "04-20")) == "grade 1 on 04-20, due 04-15"
+    expect describe(regrade_on("2026-04-10", 1, 2)) == "grade 3 on 04-20, due 05-10"
+    expect describe(regrade_on("2026-04-10", 1, 3)) == "grade 3 on 04-20, due 05-10"
+    expect describe(regrade_on("2026-04-05", 1, 3)) == "grade 3 on 04-20, due 05-10"
+    expect describe(regrade_on("2026-04-10", 1, 2)) == "grade 3 on 04-20, due 04-15"
+    expect describe(regrade_on("2026-04-20", 1, 1)) == "grade 1 on 04-20, due 04-15"
   })
 }
 
 test "a repaired leak takes a regrade only for an earlier day, and stays repaired" {
   with_last_years_leaks(() => {
-    _ = send_repair(1, "04-07")
-    for day in ["04-07", "04-08", "02-28"] { expect send_regrade(1, 1, day).status() == 409 }
-    expect send_regrade(1, 1, "04-06").status() == 200
+    _ = repair_on("2026-04-07", 1)
+    for day in ["2026-04-07", "2026-04-08", "2026-02-28"] {
+      expect regrade_on(day, 1, 1).status() == 409
+    }
+
+    expect regrade_on("2026-04-06", 1, 1).status() == 200
     expect admin().get("/reports/leaks.csv").body.lines()[1]
       == "1,Elm St,north,No. 5,2026-03-01,3,2026-04-06,1,2026-04-06,2026-04-07,repaired"
     expect reported_ids() == [2]
@@ -150,9 +150,9 @@ test "a repaired leak takes a regrade only for an earlier day, and stays repaire
 
 test "a leak that was rechecked on the day of its repair takes an earlier rise" {
   with_last_years_leaks(() => {
-    _ = send_regrade(1, 3, "04-07")
-    _ = send_repair(1, "04-07")
-    expect describe(send_regrade(1, 1, "04-06")) == "grade 3 on 04-07, due 04-06"
+    _ = regrade_on("2026-04-07", 1, 3)
+    _ = repair_on("2026-04-07", 1)
+    expect describe(regrade_on("2026-04-06", 1, 1)) == "grade 3 on 04-07, due 04-06"
   })
 }
 
@@ -160,7 +160,7 @@ test "a repair and the day before's rise both count, if they come at the same ti
   with_last_years_leaks(() => {
     (repair, rise) = simulate(
       only: [],
-      () => tasks.all(() => send_repair(1, "04-07"), () => send_regrade(1, 1, "04-06")),
+      () => tasks.all(() => repair_on("2026-04-07", 1), () => regrade_on("2026-04-06", 1, 1)),
     )
 
     leak = admin().get("/leaks/1")
@@ -172,8 +172,9 @@ test "a repair and the day before's rise both count, if they come at the same ti
 
 test "a repair before the latest regrade, or a regrade before the finding, changes nothing" {
   with_last_years_leaks(() => {
-    rechecked = send_regrade(1, 3, "09-02")
-    expect send_repair(1, "09-01").status() == 409 and send_regrade(1, 1, "02-28").status() == 409
+    rechecked = regrade_on("2026-09-02", 1, 3)
+    expect repair_on("2026-09-01", 1).status() == 409
+      and regrade_on("2026-02-28", 1, 1).status() == 409
     expect admin().get("/leaks/1").body == rechecked.body
     expect visits_to(1) == ["grade 3 on 09-02, due 09-01"]
   })
@@ -182,12 +183,12 @@ test "a repair before the latest regrade, or a regrade before the finding, chang
 // The milder regrade would make the other a rise, so that depends on which is entered first.
 test "late regrades at the same time count in the order that they're listed" {
   with_last_years_leaks(() => {
-    _ = send_regrade(1, 2, "04-01")
-    _ = send_regrade(1, 3, "04-20")
+    _ = regrade_on("2026-04-01", 1, 2)
+    _ = regrade_on("2026-04-20", 1, 3)
     set_grade(2, 5, :days)
     _ = simulate(
       only: [],
-      () => tasks.all(() => send_regrade(1, 3, "04-05"), () => send_regrade(1, 2, "04-10")),
+      () => tasks.all(() => regrade_on("2026-04-05", 1, 3), () => regrade_on("2026-04-10", 1, 2)),
     )
 
     (late, leak) = (visits_to(1), describe(admin().get("/leaks/1")))
