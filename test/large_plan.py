@@ -3,48 +3,12 @@
 
 It then does so with more work, much of which is due on the same days.
 """
-import http.client
-import json
 import os
 import re
 import subprocess
 import time
-from contextlib import contextmanager
 
-TOKEN = "a token for this script alone"
-ZONE = f"Etc/GMT{time.gmtime().tm_hour - 12:+d}"  # It's about noon there, so the day won't turn.
-server_connection = http.client.HTTPConnection("127.0.0.1", int(os.environ["PORT"]), timeout=60)
-
-
-def get(path):
-    server_connection.request("GET", path, headers={"authorization": f"Bearer {TOKEN}"})
-    reply = server_connection.getresponse()
-    body = reply.read().decode()
-    assert reply.status == 200, (path, reply.status, body)
-    return body
-
-
-def wait_until_up():
-    for _ in range(600):
-        try:
-            return get("/healthz")
-        except OSError:
-            server_connection.close()
-            time.sleep(0.1)
-    raise SystemExit("the server didn't start")
-
-
-@contextmanager
-def serving():
-    settings = {"ADMIN_TOKEN": TOKEN, "TIME_ZONE": ZONE, "SMTP": "log", "MAIL_FROM": "leaks@gas.example"}
-    server = subprocess.Popen([os.environ["PROGRAM"]], env={**os.environ, **settings})
-    try:
-        wait_until_up()
-        yield
-    finally:
-        server_connection.close()
-        server.terminate()
-        server.wait()
+from harness import serving
 
 
 # Rows are added in SQL, which the database checks as usual, since 40,000 requests would be slow.
@@ -78,10 +42,10 @@ def add_segments(first, last, day):
     """)
 
 
-def read_pages():
+def read_pages(server):
     items, after = [], ""
     while after is not None:
-        page = json.loads(get(f"/plan?after={after}"))
+        page = server.call("GET", f"/plan?after={after}")
         items += page["items"]
         after = page.get("next")
     return items
@@ -99,11 +63,11 @@ def rows_read():
 
 def check_plan(what):
     before = rows_read()
-    with serving():
+    with serving() as [server]:
         began = time.monotonic()
-        items = read_pages()
+        items = read_pages(server)
         seconds = time.monotonic() - began
-        page = get("/reports/plan")
+        page = server.text("GET", "/reports/plan")
 
     # Unlike the time, this doesn't depend on the machine. If a page's work grew with the plan, it
     # would be in the hundreds.
