@@ -182,6 +182,16 @@ test "signing out ends that browser's session alone, even for a copy of its cook
   })
 }
 
+test "a browser that signs in twice has two sessions, and signing out ends only the one it sends" {
+  with_server(() => {
+    token = new_token(add_person("sue", "supervisor").id)
+    first = with_cookie(new_cookie(token))
+    second = with_cookie(cookie_in(first.post("/sign-in", "token={token}", :form)))
+    expect is_sent_to_form(second.post("/sign-out", ""))
+    expect is_shut_out(second) and opens_reports(first)
+  })
+}
+
 test "signing out leads to the form, even twice at once or with no session" {
   with_server(() => {
     browser = with_cookie(new_cookie(new_token(add_person("sue", "supervisor").id)))
@@ -227,5 +237,13 @@ test "a wrong token, or a surveyor's, gets no cookie" {
       expect browser.post("/sign-in", "token={token}").status() == 403
       expect browser.jar.is_empty()
     }
+  })
+}
+
+test "a client may try to sign in 60 times in a minute" {
+  with_server(() => {
+    guesser = anonymous()
+    statuses = List.filled_by(62, _ => guesser.post("/sign-in", "token=wrong", :form).status())
+    expect statuses == List.filled(60, 403) + [429, 429]
   })
 }

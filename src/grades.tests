@@ -109,3 +109,11 @@ test "an interval that's set at the same time as a recheck doesn't undo it" {
     expect statuses == [200, 200, 200] and admin().get("/grades").int_at("0.recheck.count") == 2
   })
 }
+
+test "grades go up to 99, and intervals up to 9,999" {
+  with_server_in_january(() => {
+    expect admin().put("/grades/99", `{"interval":{"count":9999,"unit":"days"}}`).status() == 200
+    expect admin().put("/grades/99", `{"interval":{"count":10000,"unit":"days"}}`).status() == 400
+    expect admin().put("/grades/100", `{"interval":{"count":9999,"unit":"days"}}`).status() == 404
+  })
+}

@@ -4,7 +4,9 @@ import keys
 import url
 import server/scenarios { anonymous, fill_in_path, served_routes }
 import server/test_db
-import ./helpers { admin, all_records, new_token, test_keys, with_mild_leak, with_token }
+import ./helpers {
+  admin, all_records, new_token, test_keys, with_mild_leak, with_server_in_january, with_token,
+}
 
 with scenarios
 with Keys, keys.KeyChecks = test_keys()
@@ -39,6 +41,16 @@ test "a report or a list refuses an option that it doesn't know, once its caller
     expect anonymous().get("/leaks?crew_id=2").status() == 401
     expect anonymous().get("/healthz?x=1").status() == 200
     expect north.surveyor.client.get("/reports/overdue?crew_id=2").status() == 403
+  })
+}
+
+test "the first unknown option is named, and an empty one counts as left out, apart from limit" {
+  with_server_in_january(() => {
+    expect is_refused_for("b", admin().get("/leaks?b=1&a=1"))
+    expect is_refused_for("limit", admin().get("/leaks?limit="))
+    expect is_refused_for("limit", admin().get("/leaks?limit=0"))
+    expect is_refused_for("open", admin().get("/leaks?open=true&open=false"))
+    expect admin().get("/leaks?after=&segment_id=&open=").status() == 200
   })
 }
 

@@ -3,10 +3,12 @@ import keys
 import sha256
 import server/scenarios { anonymous, move_clock }
 import ./helpers {
-  add_person, admin, months, new_crew, new_leak, new_segment, north_with_work, plan_of, set_grade,
-  test_keys, with_server_in_october, work_in,
+  Walk, add_person, admin, enter, months, new_crew, new_leak, new_segment, north_with,
+  north_with_work, plan_of, regrade_on, set_grade, test_keys, with_server_in_january,
+  with_server_in_october, work_in,
 }
 import ./intervals { Interval, Unit }
+import ./leaks { Finding }
 
 with scenarios
 with Keys, keys.KeyChecks = test_keys()
@@ -128,6 +130,28 @@ test "work that's added before the last page's end isn't listed, and moves no ot
     first = admin().get("/plan?limit=3")
     _ = new_leak(north, 3, 1, "2026-09-01")
     expect work_in(admin().get("/plan?after={first.text_at("next")}")) == norths_plan[3..]
+  })
+}
+
+test "a `next` names its item's place, and work that moves before it isn't on a later page" {
+  with_server_in_january(() => {
+    found = [2, 2, 3].map(grade => Finding { grade, location: "No. 5" })
+    _ = enter(north_with(["Elm"]), 1, Walk { surveyed_on: "2026-10-01", leaks: found })
+    (first, next) = (admin().get("/plan?limit=1"), "2026-10-08_recheck_2_1_f84f5c71")
+    expect work_in(first) == ["recheck 1 on 2026-10-08, late"] and first.text_at("next") == next
+
+    rest: List<Text> = [
+      "recheck 2 on 2026-10-08, late",
+      "repair 1 on 2026-10-31, late",
+      "repair 2 on 2026-10-31, late",
+      "recheck 3 on 2026-11-01, late",
+    ]
+    expect work_in(admin().get("/plan?after={next}")) == rest
+
+    expect regrade_on("2026-10-02", 3, 1).status() == 200
+    expect work_in(admin().get("/plan?after={next}")) == rest[..3]
+    expect plan_of(admin())[..2]
+      == ["repair 3 on 2026-10-02, late", "recheck 3 on 2026-10-03, late"]
   })
 }
 

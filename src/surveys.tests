@@ -1,7 +1,10 @@
 import keys
 import tasks
 import server/scenarios { move_clock }
-import ./helpers { is_refused_by, new_crew, new_segment, test_keys, with_server }
+import ./helpers {
+  admin, is_refused_by, new_crew, new_leak, new_segment, north_with, test_keys, with_server,
+  with_server_in_january,
+}
 
 with scenarios
 with Keys, keys.KeyChecks = test_keys()
@@ -37,6 +40,15 @@ test "a survey is of the crew's own segment, on a day that has come where the ut
     expect ann.post(path, `{}`).text_at("surveyed_on") == "2027-03-01"
     expect ann.post(path, `{"surveyed_on":"2027-03-02"}`).status() == 400
     expect ann.post(path, `{"surveyed_on":"0000-03-01"}`).status() == 400
+  })
+}
+
+test "a survey may go back to 1900, and no further" {
+  with_server_in_january(() => {
+    north = north_with(["Elm"])
+    id = new_leak(north, 1, 2, "1900-01-01")
+    expect admin().get("/leaks/{id}").text_at("deadline") == "1900-01-31"
+    expect admin().post("/segments/1/surveys", `{"surveyed_on":"1899-12-31"}`).status() == 400
   })
 }
 

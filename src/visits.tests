@@ -2,8 +2,9 @@ import keys
 import tasks
 import server/scenarios
 import ./helpers {
-  admin, is_accepted, is_refused_by, new_crew, new_leak, new_segment, regrade_on, reported_ids,
-  set_grade, set_usual_grades, test_keys, with_mild_leak, with_server,
+  admin, all_records, is_accepted, is_refused_by, new_crew, new_leak, new_segment, north_with,
+  regrade_on, reported_ids, set_grade, set_usual_grades, test_keys, with_mild_leak, with_server,
+  with_server_in_january,
 }
 
 with scenarios
@@ -177,6 +178,26 @@ test "a repair before the latest regrade, or a regrade before the finding, chang
       and regrade_on("2026-02-28", 1, 1).status() == 409
     expect admin().get("/leaks/1").body == rechecked.body
     expect visits_to(1) == ["grade 3 on 09-02, due 09-01"]
+  })
+}
+
+fn is_conflict(reply: scenarios.Reply, code: Str) -> Bool {
+  reply.status() == 409 and reply.text_at("code") == code
+}
+
+test "a refused regrade's code says whether the leak is repaired, and its survey isn't saved" {
+  with_server_in_january(() => {
+    id = new_leak(north_with(["Elm"]), 1, 3, "2026-10-01")
+    expect is_conflict(regrade_on("2026-09-30", id, 2), "before_last_visit")
+
+    expect repair_on("2026-11-05", id).status() == 200
+    expect is_conflict(regrade_on("2026-09-30", id, 2), "already_repaired")
+
+    before = all_records()
+    survey = `{"surveyed_on":"2026-11-05","rechecks":[{"leak_id":1,"grade":3}],`
+      + `"leaks":[{"grade":2,"location":"No. 9"}]}`
+    expect is_conflict(admin().post("/segments/1/surveys", survey), "already_repaired")
+    expect all_records() == before
   })
 }
 
