@@ -84,8 +84,13 @@ fn Bookmark.next_rechecks(self, open: Rows<OpenLeak>, count: Int) -> Rows<OpenLe
         select period.reached - days, {@due_on}::date, period.after_id
         from generate_series(0, 3) days
         union all
-        select last_day + days, end_of_interval(last_day, period.n, period.unit), 0
-        from generate_series(1, 3) days, (select max(graded_on) as last_day from later) edge
+        select last_day + days, end_of_interval(last_day, period.n, period.unit),
+          case when days = 0 then last_id else 0 end
+        from generate_series(0, 3) days, (
+          select graded_on as last_day, id as last_id from later
+          order by graded_on desc, id desc limit 1) edge
+        where end_of_interval(last_day + days - 1, period.n, period.unit)
+          = end_of_interval(last_day, period.n, period.unit)
       )
       select * from later
       union all

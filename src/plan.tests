@@ -230,3 +230,12 @@ test "rechecks from several days that fall due at a month's end are paged by the
   grade: Level = each(1, 2)  // Only grade 2 has repairs on the same days.
   expect_pages_to_agree(days[each(0, 7)..][..12].map(day => (grade, day)), months(1))
 }
+
+// The leaks of January 27 fall due a day ahead, so a page can start before the shared day and stop
+// inside it. On that day, those that were graded last have the lowest ids.
+test "a page that starts before a month's end and stops inside it skips no recheck" {
+  ahead: List<MonthEnd> = List.filled(each(1, 2, 3), 4)
+  days: List<MonthEnd> = [3, 3, 3, 2, 2, 1, 1, 1, 0, 0]
+  sharing = days[each(0, 3, 5)..][..5]
+  expect_pages_to_agree((ahead + sharing).map(day => (Level(1), day)), months(1))
+}
