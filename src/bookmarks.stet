@@ -1,35 +1,57 @@
-// Where a page of the plan ended, and how to go on from there without reading all of the rest.
+// Reads the plan a page at a time. A page's `next` is a bookmark, which spells its last item's
+// `Due`. The next page goes on from that place in the order, and not from a count of items, so work
+// that's recorded between the two moves no other item.
 import codec
 import sha256
 import sql { Rows }
 import time { Date }
+import server/db { Page, PageRequest, Tx }
 import ./access
-import ./work { Due, Kind, NextSurvey, OpenLeak, Sources }
+import ./work { Due, Kind, NextSurvey, OpenLeak, Sources, Task }
 
-// An item's place in the plan's order. A survey's `grade` is 0.
-pub type Bookmark { due_on: Date, kind: Kind, grade: Int, id: Int }
+pub fn read_page(
+  edit tx: Tx,
+  sources: Sources,
+  today: Date,
+  through: Date,
+  wanted: PageRequest,
+) -> Page<Task> {
+  count = wanted.limit + 1  // The extra one shows whether there's another page.
+  tasks = match wanted.after {
+    none => work.first_in_order(edit tx, work.due(sources, today, through), count)
+    some(text) if parse(text) is some(last) => {
+      rest = narrow(sources, last, today, count)
+      work.first_in_order(edit tx, work.due(rest, today, through), count)
+    }
+    some(text) => after_older_next(edit tx, work.due(sources, today, through), text, count)
+  }
 
-pub fn Bookmark.at(due: Due) -> Bookmark {
-  Bookmark { due_on: due.due_on, kind: due.kind, grade: due.grade else 0, id: due.id }
+  if tasks.size <= wanted.limit { return Page { items: tasks, next: none } }
+  Page { items: copy tasks[..wanted.limit], next: bookmark_of(tasks[wanted.limit - 1].due) }
 }
 
-// This is a page's `next`, since there's no call that reads the place in one of the library's. It
-// has a checksum, or one that was damaged could skip work with no sign.
-pub fn Bookmark.text(self) -> Text {
-  place = "{@due_on}_{@kind.name}_{@grade}_{@id}"
+// Older builds gave the library's own `next`, which only the library can read, and only if it's
+// told the columns that those builds sorted by. It fails with 400 for any other text.
+fn after_older_next(edit tx: Tx, rows: Rows<Task>, after: Str, count: Int) -> List<Task> {
+  tx.page<Task>(rows, "due_on, kind, grade, id", PageRequest { after, limit: count }).items
+}
+
+// It has a checksum, or one that was damaged could skip work with no sign. No grade is spelled 0.
+fn bookmark_of(due: Due) -> Text {
+  place = "{due.due_on}_{due.kind.name}_{due.grade else 0}_{due.id}"
   "{place}_{codec.hex(sha256.sha256(place)[..4])}"
 }
 
-pub fn Bookmark.parse(text: Str) -> Bookmark? {
-  [day, kind, grade, id, _] = text.split('_').list() else return none
-  bookmark = Bookmark {
+fn parse(bookmark: Str) -> Due? {
+  [day, kind, grade, id, _] = bookmark.split('_').list() else return none
+  due = Due {
     due_on: try Date.parse(day),
     kind: try Kind.from_name(kind),
-    grade: try grade.to_int(),
+    grade: if grade == "0" { none } else { try grade.to_int() },
     id: try id.to_int(),
   }
 
-  if bookmark.text() == text { bookmark } else { none }
+  if bookmark_of(due) == bookmark { due } else { none }
 }
 
 // Leaves only work that comes after the bookmark, including the first `count` items of it. Each
@@ -37,21 +59,21 @@ pub fn Bookmark.parse(text: Str) -> Bookmark? {
 //
 // Each limit is a subquery, which makes Postgres plan for the first few rows. Given a plain number
 // and no statistics, it can expect fewer rows than that, and sort them all.
-pub fn Bookmark.narrow(self, sources: Sources, today: Date, count: Int) -> Sources {
+fn narrow(sources: Sources, last: Due, today: Date, count: Int) -> Sources {
   Sources {
-    repairs: @next_repairs(sources.repairs, count),
-    rechecks: @next_rechecks(sources.rechecks, count),
-    surveys: @next_surveys(sources.surveys, today, count),
+    repairs: next_repairs(sources.repairs, last, count),
+    rechecks: next_rechecks(sources.rechecks, last, count),
+    surveys: next_surveys(sources.surveys, last, today, count),
   }
 }
 
 const past_all = Int.max_value()
 
-fn Bookmark.next_repairs(self, open: Rows<OpenLeak>, count: Int) -> Rows<OpenLeak> {
-  grade = if @kind == :repair { @grade } else { past_all }
+fn next_repairs(open: Rows<OpenLeak>, last: Due, count: Int) -> Rows<OpenLeak> {
+  grade = if last.kind == :repair { last.grade else 0 } else { past_all }
   """
     select * from {open} leak
-    where (deadline, grade, id) > ({@due_on}::date, {grade}::bigint, {@id}::bigint)
+    where (deadline, grade, id) > ({last.due_on}::date, {grade}::bigint, {last.id}::bigint)
     order by deadline, grade, id limit (select {count}::bigint)
     """
 }
@@ -63,15 +85,15 @@ fn Bookmark.next_repairs(self, open: Rows<OpenLeak>, count: Int) -> Rows<OpenLea
 //
 // The grades are listed in an array since Postgres never analyzes so small a table. It would expect
 // hundreds of them, and compile the query for each page.
-fn Bookmark.next_rechecks(self, open: Rows<OpenLeak>, count: Int) -> Rows<OpenLeak> {
+fn next_rechecks(open: Rows<OpenLeak>, last: Due, count: Int) -> Rows<OpenLeak> {
   """
     select picked.*
     from (
       select number, recheck_count as n, recheck_unit as unit,
-        last_start_of_interval({@due_on}::date, recheck_count, recheck_unit) as reached,
+        last_start_of_interval({last.due_on}::date, recheck_count, recheck_unit) as reached,
         case
-          when ({Kind.recheck}::int, number) > ({@kind}::int, {@grade}::bigint) then 0
-          when ({Kind.recheck}::int, number) = ({@kind}::int, {@grade}::bigint) then {@id}::bigint
+          when ({Kind.recheck}::int, number) > ({last.kind}::int, {last.grade else 0}::bigint) then 0
+          when ({Kind.recheck}::int, number) = ({last.kind}::int, {last.grade else 0}::bigint) then {last.id}::bigint
           else {past_all}::bigint
         end as after_id
       from {access.grades()} where number = any(array(
@@ -81,7 +103,7 @@ fn Bookmark.next_rechecks(self, open: Rows<OpenLeak>, count: Int) -> Rows<OpenLe
         select * from {open} leak where grade = period.number and graded_on > period.reached
         order by graded_on, id limit (select {count}::bigint)
       ), tied (day, due_on, after_id) as (
-        select period.reached - days, {@due_on}::date, period.after_id
+        select period.reached - days, {last.due_on}::date, period.after_id
         from generate_series(0, 3) days
         union all
         select last_day + days, end_of_interval(last_day, period.n, period.unit),
@@ -105,11 +127,11 @@ fn Bookmark.next_rechecks(self, open: Rows<OpenLeak>, count: Int) -> Rows<OpenLe
 }
 
 // A segment that has never been surveyed is due today.
-fn Bookmark.next_surveys(self, all: Rows<NextSurvey>, today: Date, count: Int) -> Rows<NextSurvey> {
-  id = if @kind == :survey { @id } else { 0 }
-  todays_id = if today < @due_on { past_all } else if today == @due_on { id } else { 0 }
+fn next_surveys(all: Rows<NextSurvey>, last: Due, today: Date, count: Int) -> Rows<NextSurvey> {
+  id = if last.kind == :survey { last.id } else { 0 }
+  todays_id = if today < last.due_on { past_all } else if today == last.due_on { id } else { 0 }
   """
-    (select * from {all} segment where (next_survey_on, id) > ({@due_on}::date, {id}::bigint)
+    (select * from {all} segment where (next_survey_on, id) > ({last.due_on}::date, {id}::bigint)
       order by next_survey_on, id limit (select {count}::bigint))
     union all
     (select * from {all} segment where next_survey_on is null and id > {todays_id}

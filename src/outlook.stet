@@ -4,7 +4,7 @@ import time { Date }
 import unicode
 import server/db
 import ./access { SummaryScope }
-import ./work { Due, Item, Kind, Sources }
+import ./work { Item, Kind, Sources }
 
 // A mail lists this many repairs, and counts the rest.
 const max_listed = 20
@@ -42,7 +42,7 @@ pub fn Outlook.read(scope: SummaryScope, today: Date) -> Outlook {
       """)
 
     repairs = due.where("kind = {Kind.repair} and due_on >= {today}")
-    first = tx.page<Due>(repairs, work.in_order(), db.PageRequest { limit: max_listed }).items
+    first = work.first_in_order(edit tx, repairs, max_listed)
     Outlook {
       through,
       crews: crews.sorted_by(counts => (unicode.lower(counts.crew), counts.crew)),

@@ -5,10 +5,10 @@ import server/db { Page, Tx }
 import server/http
 import server/verbs { Verbs }
 import ./access { Member }
-import ./bookmarks { Bookmark }
+import ./bookmarks
 import ./calendar
 import ./fields { Paging }
-import ./work { Due, Item, Kind, Sources }
+import ./work { Item, Kind, Sources }
 
 pub fn add_routes(edit router: access.Router) { router.query("GET /plan", list_plan) }
 
@@ -53,7 +53,7 @@ fn ItemView.of(item: Item, today: Date) -> ItemView {
     is_late: item.due.is_late(today),
     crew_id: item.crew_id,
     crew_name: item.crew_name,
-    segment_id: item.due.segment_id,
+    segment_id: item.segment_id,
     segment_name: item.segment_name,
     leak_id: item.leak_id(),
     grade: item.due.grade,
@@ -61,31 +61,13 @@ fn ItemView.of(item: Item, today: Date) -> ItemView {
   }
 }
 
-// A page goes on from the last item's place in the order, and not from a count of items. So work
-// that's recorded between two pages moves no other item.
 fn list_plan(caller: Member, edit tx: Tx, options: Options, paging: Paging) -> Page<ItemView> {
   claim before ItemView.of(_, day) { calendar.today returned day }
 
   today = calendar.today()
-  var sources = options.sources(caller), wanted = paging.page()
-
-  // Any other `after` is left to the library, which refuses it unless it's an older build's `next`.
-  if wanted.after is some(text) and Bookmark.parse(text) is some(bookmark) {
-    // One more than a page shows whether there's another.
-    sources = bookmark.narrow(sources, today, wanted.limit + 1)
-    wanted.after = none
-  }
-
-  due = work.due(sources, today, options.horizon(today))
-  page = tx.page<Due>(due, work.in_order(), wanted)
+  through = options.horizon(today)
+  page = bookmarks.read_page(edit tx, options.sources(caller), today, through, paging.page())
   (leaks, segments) = (access.leaks(caller).read_only(), access.segments(caller).read_only())
   items = tx.all<Item>(work.items(page.items, leaks, segments))
-  Page {
-    items: items.map(item => ItemView.of(item, today)),
-    next: if page.next is none {
-      none
-    } else {
-      page.items.last().map(last => Bookmark.at(last).text())
-    },
-  }
+  Page { items: items.map(item => ItemView.of(item, today)), next: page.next }
 }

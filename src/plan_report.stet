@@ -26,7 +26,7 @@ fn send_plan(by: Supervisor, edit out: http.Stream, options: Options) {
   settled = work.all_in_order(work.due(options.sources(by.caller), today, through))
   (leaks, segments) = (access.leaks(by.caller).read_only(), access.segments(by.caller).read_only())
   form = options_form(today, through, options.crew_id)
-  late_count = settled.count(due => due.is_late(today))
+  late_count = settled.count(task => task.due.is_late(today))
 
   page.send_with(edit out, 200, [("cache-control", "no-store")], to => {
     to.add_now("""

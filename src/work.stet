@@ -3,7 +3,7 @@
 import json { Json }
 import sql { Row, Rows }
 import time { Date }
-import server/db
+import server/db { Tx }
 import ./access { Leaks, Segments }
 import ./grades { GradeNumber }
 import ./standing { Standing }
@@ -31,19 +31,25 @@ pub fn usual_horizon(today: Date) -> Date {
   today.plus_days(days_ahead) else panic("today is long before the year 10000")
 }
 
-// `id` is the segment's for a survey, which has no grade, and otherwise the leak's.
-pub data Due is Row { due_on: Date, kind: Kind, grade: GradeNumber?, id: Int, segment_id: Int }
+// What's due and when, which is also its place in the plan's order. `id` is the segment's for a
+// survey, which has no grade, and otherwise the leak's.
+pub data Due is Row { due_on: Date, kind: Kind, grade: Int?, id: Int }
 
-pub fn in_order() -> sql.Order<Due> { "due_on, kind, grade, id" }
+pub data Task is Row { due: Due, segment_id: Int }
 
-// Reads any number of rows in that same order, as they all stood at one moment.
-pub fn all_in_order(rows: Rows<Due>) -> List<Due> {
-  var all = List<Due>()
+const order: Sql = "due_on, kind, grade, id"
+
+pub fn first_in_order(edit tx: Tx, rows: Rows<Task>, count: Int) -> List<Task> {
+  tx.all<Task>("select * from {rows} task order by {order} limit {count}")
+}
+
+// Reads any number of rows, as they all stood at one moment.
+pub fn all_in_order(rows: Rows<Task>) -> List<Task> {
+  var all = List<Task>()
   db.each_batch(
-    "select * from {rows} due order by due_on, kind, grade, id",
-    (batch: List<Due>) => all.extend(batch),
+    "select * from {rows} task order by {order}",
+    (batch: List<Task>) => all.extend(batch),
   )
-
   all
 }
 
@@ -83,8 +89,8 @@ pub fn Sources.of(leaks: Rows<Leaks>, segments: Rows<Segments>) -> Sources {
 
 // All of their work that's due on or before `through`. The database works out a recheck's day as
 // Standing.next_recheck does, so that it can sort and page by it.
-pub fn due(sources: Sources, today: Date, through: Date) -> Rows<Due> {
-  all: Rows<Due> = """
+pub fn due(sources: Sources, today: Date, through: Date) -> Rows<Task> {
+  all: Rows<Task> = """
     select deadline as due_on, {Kind.repair}::int as kind, grade, id, segment_id
     from {sources.repairs} leak
     union all
@@ -102,6 +108,7 @@ pub fn due(sources: Sources, today: Date, through: Date) -> Rows<Due> {
 // Some work, with the names that a person needs to find it. A survey has no location.
 pub data Item is Row {
   due: Due,
+  segment_id: Int,
   crew_id: Int,
   crew_name: Text,
   segment_name: Text,
@@ -113,14 +120,14 @@ pub fn Item.leak_id(self) -> Int? {
 }
 
 // Reads the items for `wanted`, in that order.
-pub fn items(wanted: [Due], leaks: Rows<Leaks>, segments: Rows<Segments>) -> sql.Statement<Item> {
+pub fn items(wanted: [Task], leaks: Rows<Leaks>, segments: Rows<Segments>) -> sql.Statement<Item> {
   """
     select due.due_on, due.kind, due.grade, due.id, due.segment_id, segment.crew_id,
       crew.name as crew_name, segment.name as segment_name, leak.location
     from unnest(
-        {wanted.map(due => due.due_on)}::date[], {wanted.map(due => due.kind)}::int[],
-        {wanted.map(due => due.grade)}::int[], {wanted.map(due => due.id)}::bigint[],
-        {wanted.map(due => due.segment_id)}::bigint[])
+        {wanted.map(task => task.due.due_on)}::date[], {wanted.map(task => task.due.kind)}::int[],
+        {wanted.map(task => task.due.grade)}::int[], {wanted.map(task => task.due.id)}::bigint[],
+        {wanted.map(task => task.segment_id)}::bigint[])
       with ordinality as due (due_on, kind, grade, id, segment_id, place)
     join {segments} on segment.id = due.segment_id
     join {access.crews()} on crew.id = segment.crew_id
