@@ -26,9 +26,10 @@ pub fn Options.horizon(self, today: Date) -> Date {
 
 // The work that these options ask for, of all that the caller reaches.
 pub fn Options.sources(self, caller: Member) -> Sources {
-  var segments = access.segments(caller).read_only()
-  if @crew_id is some(crew_id) { segments = segments.where("crew_id = {crew_id}") }
-  Sources.of(access.leaks(caller).read_only(), segments)
+  (leaks, segments) = (access.leaks(caller).read_only(), access.segments(caller).read_only())
+  crew_id = @crew_id else return Sources.of(leaks, segments)
+  of_crew = segments.where("crew_id = {crew_id}")
+  Sources.of(leaks.where("segment_id in (select segment.id from {of_crew})"), of_crew)
 }
 
 data ItemView is Json {

@@ -78,12 +78,10 @@ pub data NextSurvey is Row { id: Int, next_survey_on: Date? }
 // The rows that each kind of work comes from.
 pub data Sources { repairs: Rows<OpenLeak>, rechecks: Rows<OpenLeak>, surveys: Rows<NextSurvey> }
 
-// These have all the work on `segments`.
+// These have all the work on `segments`, given the leaks that lie on them.
 pub fn Sources.of(leaks: Rows<Leaks>, segments: Rows<Segments>) -> Sources {
-  open: Rows<OpenLeak> = """
-    select id, segment_id, grade, graded_on, deadline from {leaks}
-    where repaired_on is null and segment_id in (select segment.id from {segments})
-    """
+  open: Rows<OpenLeak> =
+    "select id, segment_id, grade, graded_on, deadline from {leaks} where repaired_on is null"
   Sources { repairs: open, rechecks: open, surveys: "select id, next_survey_on from {segments}" }
 }
 
