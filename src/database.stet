@@ -4,126 +4,130 @@ import server/db_rules
 import server/idempotency_sql
 import server/jobs_sql
 
+// A database that the first release made has had just these.
+const first_release: List<db.Step> = [
+  // Another app has another id, so neither starts on the other's database.
+  db.app_id("52bbb75127547952"),
+  idempotency_sql.create_table,
+  db.step(
+    "create_account",
+    """
+      create table account (
+        id bigserial primary key,
+        name text not null,
+        role text not null check (role in ('surveyor', 'supervisor', 'admin')),
+        email text,
+        token_hash bytea unique,
+        constraint supervisor_has_email check (role <> 'supervisor' or email is not null));
+      insert into account (name, role) values ('admin', 'admin')
+      """,
+  ),
+  db.step(
+    "create_grade",
+    """
+      create table grade (
+        number integer primary key,
+        interval_count integer not null check (interval_count >= 0),
+        interval_unit text not null check (interval_unit in ('days', 'months')))
+      """,
+  ),
+  db.step(
+    "create_crew",
+    """
+      create table crew (
+        id bigserial primary key,
+        name text not null unique,
+        supervisor_id bigint not null references account);
+      create index crew_by_supervisor on crew (supervisor_id);
+      alter table account
+        add column crew_id bigint references crew,
+        add constraint only_surveyor_has_crew check (role = 'surveyor' or crew_id is null)
+      """,
+  ),
+  db.step(
+    "create_segment",
+    """
+      create table segment (
+        id bigserial primary key,
+        name text not null unique,
+        crew_id bigint not null references crew,
+        interval_count integer not null check (interval_count >= 1),
+        interval_unit text not null check (interval_unit in ('days', 'months')));
+      create index segment_by_crew on segment (crew_id, id)
+      """,
+  ),
+  db.step(
+    "create_survey",
+    """
+      create table survey (
+        id bigserial primary key,
+        segment_id bigint not null references segment,
+        surveyed_on date not null,
+        surveyed_by bigint not null references account,
+        unique (segment_id, id));
+      alter table segment
+        add column last_surveyed_on date,
+        add column next_survey_on date check (next_survey_on > last_surveyed_on)
+      """,
+  ),
+  db_rules.always(
+    "surveyed_segment_has_next_date",
+    "segment",
+    "next_survey_on is not null or not exists (select 1 from survey where segment_id = segment.id)",
+  ),
+  db.step(
+    "create_leak",
+    """
+      create table leak (
+        id bigserial primary key,
+        segment_id bigint not null,
+        survey_id bigint not null,
+        location text not null,
+        found_on date not null,
+        found_grade integer not null references grade,
+        graded_on date not null check (graded_on >= found_on),
+        grade integer not null references grade,
+        deadline date not null check (deadline >= found_on),
+        repaired_on date check (repaired_on >= graded_on),
+        constraint leak_is_on_its_surveys_segment
+          foreign key (segment_id, survey_id) references survey (segment_id, id));
+      create index leak_by_survey on leak (segment_id, survey_id)
+      """,
+  ),
+  db_rules.on_delete("leak_stays_on_record", "leak", "false"),
+  db.step(
+    "create_visit",
+    """
+      create table visit (
+        id bigserial primary key,
+        leak_id bigint not null references leak,
+        visited_on date not null,
+        visited_by bigint not null references account,
+        outcome text not null check (outcome in ('regraded', 'repaired')),
+        grade integer not null references grade,
+        deadline date not null);
+      create index visit_by_leak on visit (leak_id, id)
+      """,
+  ),
+  db_rules.on_update(
+    "deadline_moves_only_on_a_rise",
+    "leak",
+    "new.deadline = old.deadline or (new.grade < old.grade and new.deadline < old.deadline)",
+  ),
+  db_rules.on_update("repair_is_final", "leak", "old.repaired_on is null"),
+  db.step(
+    "index_open_leaks",
+    "create index open_leak_by_deadline on leak (deadline) where repaired_on is null",
+  ),
+  jobs_sql.create_calls_table,
+]
+
 pub type Migrations {}
 
 // At startup the server runs any of these that it hasn't run before. To change a table, add a step
 // at the end, and never edit one that has run.
 pub Migrations is db.Schema {
-  steps = [
-    // Another app has another id, so neither starts on the other's database.
-    db.app_id("52bbb75127547952"),
-    idempotency_sql.create_table,
-    db.step(
-      "create_account",
-      """
-        create table account (
-          id bigserial primary key,
-          name text not null,
-          role text not null check (role in ('surveyor', 'supervisor', 'admin')),
-          email text,
-          token_hash bytea unique,
-          constraint supervisor_has_email check (role <> 'supervisor' or email is not null));
-        insert into account (name, role) values ('admin', 'admin')
-        """,
-    ),
-    db.step(
-      "create_grade",
-      """
-        create table grade (
-          number integer primary key,
-          interval_count integer not null check (interval_count >= 0),
-          interval_unit text not null check (interval_unit in ('days', 'months')))
-        """,
-    ),
-    db.step(
-      "create_crew",
-      """
-        create table crew (
-          id bigserial primary key,
-          name text not null unique,
-          supervisor_id bigint not null references account);
-        create index crew_by_supervisor on crew (supervisor_id);
-        alter table account
-          add column crew_id bigint references crew,
-          add constraint only_surveyor_has_crew check (role = 'surveyor' or crew_id is null)
-        """,
-    ),
-    db.step(
-      "create_segment",
-      """
-        create table segment (
-          id bigserial primary key,
-          name text not null unique,
-          crew_id bigint not null references crew,
-          interval_count integer not null check (interval_count >= 1),
-          interval_unit text not null check (interval_unit in ('days', 'months')));
-        create index segment_by_crew on segment (crew_id, id)
-        """,
-    ),
-    db.step(
-      "create_survey",
-      """
-        create table survey (
-          id bigserial primary key,
-          segment_id bigint not null references segment,
-          surveyed_on date not null,
-          surveyed_by bigint not null references account,
-          unique (segment_id, id));
-        alter table segment
-          add column last_surveyed_on date,
-          add column next_survey_on date check (next_survey_on > last_surveyed_on)
-        """,
-    ),
-    db_rules.always(
-      "surveyed_segment_has_next_date",
-      "segment",
-      "next_survey_on is not null or not exists (select 1 from survey where segment_id = segment.id)",
-    ),
-    db.step(
-      "create_leak",
-      """
-        create table leak (
-          id bigserial primary key,
-          segment_id bigint not null,
-          survey_id bigint not null,
-          location text not null,
-          found_on date not null,
-          found_grade integer not null references grade,
-          graded_on date not null check (graded_on >= found_on),
-          grade integer not null references grade,
-          deadline date not null check (deadline >= found_on),
-          repaired_on date check (repaired_on >= graded_on),
-          constraint leak_is_on_its_surveys_segment
-            foreign key (segment_id, survey_id) references survey (segment_id, id));
-        create index leak_by_survey on leak (segment_id, survey_id)
-        """,
-    ),
-    db_rules.on_delete("leak_stays_on_record", "leak", "false"),
-    db.step(
-      "create_visit",
-      """
-        create table visit (
-          id bigserial primary key,
-          leak_id bigint not null references leak,
-          visited_on date not null,
-          visited_by bigint not null references account,
-          outcome text not null check (outcome in ('regraded', 'repaired')),
-          grade integer not null references grade,
-          deadline date not null);
-        create index visit_by_leak on visit (leak_id, id)
-        """,
-    ),
-    db_rules.on_update(
-      "deadline_moves_only_on_a_rise",
-      "leak",
-      "new.deadline = old.deadline or (new.grade < old.grade and new.deadline < old.deadline)",
-    ),
-    db_rules.on_update("repair_is_final", "leak", "old.repaired_on is null"),
-    db.step(
-      "index_open_leaks",
-      "create index open_leak_by_deadline on leak (deadline) where repaired_on is null",
-    ),
-    jobs_sql.create_calls_table,
+  steps = first_release + [
     // The database works each date out again by its own calendar, so no route can save a wrong one.
     db.step(
       "create_end_of_interval",

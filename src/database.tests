@@ -1,4 +1,5 @@
 // The database's own rules. Each gets writes that no route should make, and one that's right.
+import error
 import json
 import keys
 import sql
@@ -7,13 +8,33 @@ import server/db { Schema }
 import server/scenarios
 import server/test_db
 import ./helpers {
-  admin, is_accepted, is_refused_by, new_crew, new_segment, set_grade, test_keys, with_mild_leak,
-  with_server, with_server_on, with_token,
+  admin, new_crew, new_segment, set_grade, test_keys, with_mild_leak, with_server, with_server_on,
+  with_token,
 }
 import ./intervals { Interval }
 
 with scenarios
 with Keys, keys.KeyChecks = test_keys()
+
+// Sends a statement straight to the database, as a faulty route or another program might.
+fn refusal_of(statement: Sql) -> error.Error? {
+  with db.Pool = db.new_pool(), db.Db = test_db.of_scene() {
+    db.transaction(tx => tx.execute(db.unchecked(statement))) catch e { return e }
+  }
+
+  none
+}
+
+fn is_accepted(statement: Sql) -> Bool { refusal_of(statement) is none }
+
+// A broken rule is the server's bug, so it has to be a 500, and not be blamed on the caller.
+fn is_refused_by(rule: Str, statement: Sql) -> Bool {
+  refusal = refusal_of(statement) else return false
+  if refusal.cause is :foreign_key(name) { return name == rule }
+  refusal.status == 500 and "{refusal}" == "it broke the rule {rule}"
+}
+
+// ## Leaks
 
 // Each row is found_on, found_grade, graded_on, grade and deadline.
 fn add_to_survey(rows: Sql) -> Sql {
@@ -73,6 +94,33 @@ test "the database takes a rise only with the sooner of the old deadline and the
   })
 }
 
+test "the database refuses to move a deadline wrongly, or to reopen a leak" {
+  with_mild_leak(north => {
+    ann = north.surveyor.client
+    rule = "deadline_moves_only_on_a_rise"
+    expect is_refused_by(rule, "update leak set deadline = deadline + 1")
+    expect is_refused_by(rule, "update leak set deadline = deadline - 1")
+    expect is_refused_by(
+      "rise_resets_the_deadline",
+      "update leak set grade = 2, deadline = deadline + 1",
+    )
+
+    _ = ann.post("/leaks/1/repair", `{}`)
+    changes: [Sql] = [
+      "repaired_on = null",
+      "repaired_on = repaired_on - 1",
+      "location = 'elsewhere'",
+      "graded_on = repaired_on",
+    ]
+
+    for change in changes {
+      expect is_refused_by("repaired_leak_stays_repaired", "update leak set {change}")
+    }
+
+    expect is_accepted("update leak set graded_on = repaired_on - 1")
+  })
+}
+
 // Records a regrade, and gives the leak a deadline, without changing its grade.
 fn add_late_regrade(grade: Sql, day: Sql, deadline: Sql) -> Sql {
   """
@@ -118,9 +166,28 @@ test "the database keeps how a leak was found, and the order of its visits" {
   })
 }
 
+test "the database keeps every leak, on a segment that exists" {
+  with_mild_leak(_ => {
+    expect is_refused_by("leak_stays_on_record", "delete from leak")
+    expect is_refused_by("leak_is_on_its_surveys_segment", "update leak set segment_id = 99")
+    expect is_refused_by("leak_is_on_its_surveys_segment", "delete from survey")
+    expect is_refused_by("survey_segment_id_fkey", "delete from segment")
+  })
+}
+
+// ## Segments, crews and grades
+
+test "the database refuses a surveyed segment with no next date" {
+  with_mild_leak(_ => {
+    rule = "surveyed_segment_has_next_date_2"
+    expect is_refused_by(rule, "update segment set next_survey_on = null")
+    expect is_refused_by(rule, "update segment set next_survey_on = null, last_surveyed_on = null")
+  })
+}
+
 test "the database takes a next survey date only if it's the interval after the latest survey" {
   with_mild_leak(_ => {
-    rule = "next_date_follows_latest_survey"
+    rule = "next_date_follows_latest_survey_2"
     expect is_refused_by(rule, "update segment set next_survey_on = '2028-01-11'")
     expect is_refused_by(rule, "update segment set next_survey_on = '2028-01-09'")
     expect is_refused_by(rule, "update segment set interval_count = 6")
@@ -154,12 +221,12 @@ fn take_back_with_dates(survey_id: Sql, last: Sql, next: Sql) -> Sql {
 
 test "the database lets a survey be taken back only with the dates that the others give" {
   with_mild_leak(_ => {
-    rule = "next_date_follows_latest_survey"
+    rule = "next_date_follows_latest_survey_2"
     expect admin().post("/segments/1/surveys", `{}`).int_at("id") == 2
     expect is_refused_by(rule, "update survey set is_taken_back = true where id = 2")
     expect is_refused_by(rule, take_back_with_dates("2", "'2027-01-10'", "'2028-03-01'"))
     expect is_refused_by(
-      "surveyed_segment_has_next_date",
+      "surveyed_segment_has_next_date_2",
       take_back_with_dates("2", "null", "null"),
     )
     expect is_accepted(take_back_with_dates("2", "'2027-01-10'", "'2028-01-10'"))
@@ -180,6 +247,19 @@ test "the database keeps a supervisor at the head of each crew" {
     expect is_accepted("insert into crew (name, supervisor_id) values ('south', 2)")
   })
 }
+
+test "the database takes a grade's recheck only whole, and of at least a day" {
+  with_server(() => {
+    set_grade(2, 12, :months, recheck: Interval { count: 1, unit: :days })
+    before = admin().get("/grades").body
+    expect is_accepted("update grade set recheck_count = 1")
+    expect not is_accepted("update grade set recheck_count = 0")
+    expect not is_accepted("update grade set recheck_unit = null")
+    expect admin().get("/grades").body == before
+  })
+}
+
+// ## The calendar
 
 // If they ever disagreed, the database would refuse a leak that was reported rightly.
 test "the database and the server end an interval on the same day" {
@@ -204,6 +284,24 @@ test "the database and the server end an interval on the same day" {
   })
 }
 
+test "the last start of an interval ends it by the given day, and the next day's doesn't" {
+  with_server(() => {
+    wrong = test_db.rows("""
+      select day, n, unit
+      from (select date '2027-01-01' + generate_series(0, 731) as day) days,
+        unnest(array[1, 2, 3, 6, 11, 12, 13, 48, 9999]) n, unnest(array['days', 'months']) unit,
+        last_start_of_interval(day, n, unit) start
+      where (end_of_interval(start, n, unit) > day or end_of_interval(start + 1, n, unit) <= day)
+      """)
+    expect wrong.is_empty()
+  })
+}
+
+// ## Upgrades
+
+// The database has had the first release's steps and then `rows`, and the server runs the rest.
+fn with_upgraded_server(rows: Sql, scene: fn()) { with_server_on(first_release, [rows], scene) }
+
 // The leak was found when grade 3 allowed a year, so its deadline isn't what a new one's would be.
 const older_rows: Sql = """
   insert into grade values (2, 30, 'days'), (3, 6, 'months');
@@ -217,17 +315,19 @@ const older_rows: Sql = """
   """
 
 test "rows from before the database checked dates are kept, and can still be changed" {
-  first_release = Migrations.steps[..15]
-  with_server_on(first_release, [older_rows], () => {
+  with_upgraded_server(older_rows, () => {
     expect admin().post("/leaks/1/regrade", `{"grade":3}`).text_at("deadline") == "2027-08-31"
     expect admin().post("/leaks/1/regrade", `{"grade":2}`).text_at("deadline") == "2027-03-31"
     expect admin().post("/segments/1/surveys", `{}`).status() == 201
-    expect is_refused_by("next_date_follows_latest_survey", "update segment set interval_count = 1")
+    expect is_refused_by(
+      "next_date_follows_latest_survey_2",
+      "update segment set interval_count = 1",
+    )
   })
 }
 
 test "a survey from before any could be taken back still counts, until it is" {
-  with_server_on(Migrations.steps[..15], [older_rows], () => {
+  with_upgraded_server(older_rows, () => {
     expect admin().get("/segments/1/surveys").int_at("items.0.id") == 1
     expect admin().delete("/segments/1/surveys/1").status() == 204
     expect admin().get("/segments?due_by=1900-01-01").int_at("items.size") == 2
@@ -237,24 +337,11 @@ test "a survey from before any could be taken back still counts, until it is" {
 
 test "a token that the first admin was given moves to an account whose token can be revoked" {
   given: Sql = "update account set token_hash = sha256('an older token') where id = 1"
-  with_server_on(Migrations.steps[..15], [given], () => {
+  with_upgraded_server(given, () => {
     holder = with_token("holder", "an older token")
     expect holder.get("/accounts").json_at("items.1") == `{"id":2,"name":"admin","role":"admin"}`
     expect admin().delete("/accounts/2/token").status() == 204
     expect holder.get("/accounts").status() == 401
     expect not is_accepted(given)
-  })
-}
-
-test "the last start of an interval ends it by the given day, and the next day's doesn't" {
-  with_server(() => {
-    wrong = test_db.rows("""
-      select day, n, unit
-      from (select date '2027-01-01' + generate_series(0, 731) as day) days,
-        unnest(array[1, 2, 3, 6, 11, 12, 13, 48, 9999]) n, unnest(array['days', 'months']) unit,
-        last_start_of_interval(day, n, unit) start
-      where (end_of_interval(start, n, unit) > day or end_of_interval(start + 1, n, unit) <= day)
-      """)
-    expect wrong.is_empty()
   })
 }

@@ -2,8 +2,8 @@ import keys
 import tasks
 import server/scenarios
 import ./helpers {
-  add_person, admin, is_accepted, months, new_crew, new_leak, new_segment, plan_of, set_grade,
-  test_keys, with_server, with_server_in_january,
+  add_person, admin, months, new_crew, new_leak, new_segment, plan_of, set_grade, test_keys,
+  with_server, with_server_in_january,
 }
 
 with scenarios
@@ -34,9 +34,6 @@ test "a grade may have a recheck of at least a day, and setting that to null rem
 
     wrong = each(`{"count":0,"unit":"days"}`, `{"count":0,"unit":"months"}`, `{"count":6}`)
     expect admin().put("/grades/2", "\{{yearly},\"recheck\":{wrong}}").status() == 400
-    expect is_accepted("update grade set recheck_count = 1")
-    expect not is_accepted("update grade set recheck_count = 0")
-    expect not is_accepted("update grade set recheck_unit = null")
     expect admin().get("/grades").body == "[\{\"number\":2,{yearly},{daily}}]"
 
     expect admin().put("/grades/2", "\{{yearly},\"recheck\":null}").status() == 200

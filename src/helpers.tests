@@ -1,6 +1,5 @@
 // What the tests of the routes share. They run the real server beside an empty database, on a
 // simulated network and clock.
-import error
 import json { Json }
 import keys { FakeKeys }
 import sql
@@ -38,24 +37,6 @@ pub fn with_server_on(migrations: [db.Step], inserts: [Sql], scene: fn()) {
     inserts: inserts,
     scene,
   )
-}
-
-// Sends a statement straight to the database, as a faulty route or another program might.
-fn refusal_of(statement: Sql) -> error.Error? {
-  with db.Pool = db.new_pool(), db.Db = test_db.of_scene() {
-    db.transaction(tx => tx.execute(db.unchecked(statement))) catch e { return e }
-  }
-
-  none
-}
-
-pub fn is_accepted(statement: Sql) -> Bool { refusal_of(statement) is none }
-
-// A broken rule is the server's bug, so it has to be a 500, and not be blamed on the caller.
-pub fn is_refused_by(rule: Str, statement: Sql) -> Bool {
-  refusal = refusal_of(statement) else return false
-  if refusal.cause is :foreign_key(name) { return name == rule }
-  refusal.status == 500 and "{refusal}".contains(rule)
 }
 
 pub fn all_records() -> List<List<Text?>> {

@@ -1,8 +1,7 @@
 import keys
 import server/scenarios
 import ./helpers {
-  is_refused_by, new_crew, new_leak, new_segment, set_grade, set_usual_grades, test_keys,
-  with_server,
+  new_crew, new_leak, new_segment, set_grade, set_usual_grades, test_keys, with_server,
 }
 
 with scenarios
@@ -58,17 +57,5 @@ test "a survey that's sent again after a lost reply doesn't record its leak twic
     _ = simulate(only: [:lost_reply], () => ann.post(path, body))
     expect ann.post(path, body).status() == 201
     expect north.surveyor.client.get("/leaks").int_at("items.size") == 1
-  })
-}
-
-test "the database keeps every leak, on a segment that exists" {
-  with_server(() => {
-    set_usual_grades()
-    north = new_crew("north")
-    _ = new_leak(north, new_segment(north, "Elm St"), 1, "2027-03-01")
-    expect is_refused_by("leak_stays_on_record", "delete from leak")
-    expect is_refused_by("leak_is_on_its_surveys_segment", "update leak set segment_id = 99")
-    expect is_refused_by("leak_is_on_its_surveys_segment", "delete from survey")
-    expect is_refused_by("survey_segment_id_fkey", "delete from segment")
   })
 }

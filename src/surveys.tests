@@ -2,7 +2,7 @@ import keys
 import tasks
 import server/scenarios { move_clock }
 import ./helpers {
-  admin, is_refused_by, new_crew, new_leak, new_segment, north_with, test_keys, with_server,
+  admin, new_crew, new_leak, new_segment, north_with, test_keys, with_server,
   with_server_in_january,
 }
 
@@ -62,15 +62,5 @@ test "of surveys that are entered at once, the latest sets the next date" {
 
     expect statuses.all(status => status == 201)
     expect ann.get(path).text_at("schedule.next_survey_on") == "2028-02-04"
-  })
-}
-
-test "the database refuses a surveyed segment with no next date" {
-  with_server(() => {
-    north = new_crew("north")
-    _ = north.surveyor.client.post("/segments/{new_segment(north, "Elm St")}/surveys", `{}`)
-    rule = "surveyed_segment_has_next_date"
-    expect is_refused_by(rule, "update segment set next_survey_on = null")
-    expect is_refused_by(rule, "update segment set next_survey_on = null, last_surveyed_on = null")
   })
 }

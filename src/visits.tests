@@ -2,9 +2,8 @@ import keys
 import tasks
 import server/scenarios
 import ./helpers {
-  admin, all_records, is_accepted, is_refused_by, new_crew, new_leak, new_segment, north_with,
-  regrade_on, reported_ids, set_grade, set_usual_grades, test_keys, with_mild_leak, with_server,
-  with_server_in_january,
+  admin, all_records, new_crew, new_leak, new_segment, north_with, regrade_on, reported_ids,
+  set_grade, set_usual_grades, test_keys, with_mild_leak, with_server, with_server_in_january,
 }
 
 with scenarios
@@ -219,34 +218,5 @@ test "late regrades at the same time count in the order that they're listed" {
       expect late[2..] == ["grade 2 on 04-10, due 05-01", "grade 3 on 04-05, due 05-01"]
       expect leak == "grade 3 on 04-20, due 05-01"
     }
-  })
-}
-
-// ## The database's checks
-
-test "the database refuses to move a deadline wrongly, or to reopen a leak" {
-  with_mild_leak(north => {
-    ann = north.surveyor.client
-    rule = "deadline_moves_only_on_a_rise"
-    expect is_refused_by(rule, "update leak set deadline = deadline + 1")
-    expect is_refused_by(rule, "update leak set deadline = deadline - 1")
-    expect is_refused_by(
-      "rise_resets_the_deadline",
-      "update leak set grade = 2, deadline = deadline + 1",
-    )
-
-    _ = ann.post("/leaks/1/repair", `{}`)
-    changes: [Sql] = [
-      "repaired_on = null",
-      "repaired_on = repaired_on - 1",
-      "location = 'elsewhere'",
-      "graded_on = repaired_on",
-    ]
-
-    for change in changes {
-      expect is_refused_by("repaired_leak_stays_repaired", "update leak set {change}")
-    }
-
-    expect is_accepted("update leak set graded_on = repaired_on - 1")
   })
 }
