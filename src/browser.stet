@@ -24,9 +24,6 @@ pub fn add_routes(edit router: access.Router) {
 
 pub const head: Html = embed "head.html"
 
-pub const sign_out_button: Html =
-  `<form class="sign-out" method="post" action="/sign-out"><button>Sign out</button></form>`
-
 fn sign_in_page(status: u16, notice: Str) -> http.Response {
   page.html(status, """
     {head}<title>Sign in</title><h1>Sign in to see the leak reports</h1><p>{notice}</p>

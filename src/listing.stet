@@ -1,4 +1,5 @@
 // Reads long lists of leaks, with the names that a person needs to find them.
+import error
 import sql { Row, Rows }
 import tasks
 import server/db
@@ -27,15 +28,26 @@ pub fn ids_as_recorded(leaks: Rows<Leaks>) -> List<Int> {
   ids
 }
 
-pub const batch_size = 500
-
-// Passes on the entries for `ids`, in that order. Each batch is a query of its own, so a slow
-// client holds no connection to the database.
+// Passes on the entries for `ids`, in that order.
 pub fn each_batch<E>(rows: Rows<Entry>, ids: [Int], send: fn([Entry]) fails E) {
-  for wanted in ids.chunks(batch_size) {
-    send(tasks.limit_waits(30s, () => db.all<Entry>("""
-      select entry.* from unnest({wanted}::bigint[]) with ordinality as wanted (id, place)
-      join {rows} entry on entry.id = wanted.id order by wanted.place
-      """)))
-  }
+  in_batches(ids, wanted => db.all<Entry>(entries_for(wanted, rows)), send)
+}
+
+fn entries_for(ids: [Int], rows: Rows<Entry>) -> sql.Statement<Entry> {
+  """
+    select entry.* from unnest({ids}::bigint[]) with ordinality as wanted (id, place)
+    join {rows} entry on entry.id = wanted.id order by wanted.place
+    """
+}
+
+const batch_size = 500
+
+// Looks up the rows for a settled list, and passes them on. Each batch is a query of its own, so a
+// slow client holds no connection to the database.
+pub fn in_batches<T, R, E>(
+  settled: [T],
+  look_up: fn([T]) -> List<R> fails error.Error,
+  send: fn([R]) fails E,
+) {
+  for wanted in settled.chunks(batch_size) { send(tasks.limit_waits(30s, () => look_up(wanted))) }
 }

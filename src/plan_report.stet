@@ -1,15 +1,13 @@
 // The whole plan as a page. It can be longer than the overdue report, so it's also sent in parts.
 import markup
 import sql { Row }
-import tasks
 import time { Date }
 import server/db
 import server/http
-import server/page
 import server/verbs { Verbs }
 import ./access { Supervisor }
-import ./browser { head, sign_out_button }
 import ./calendar
+import ./frame { Frame }
 import ./listing
 import ./plan { Options }
 import ./work { Item }
@@ -28,27 +26,32 @@ fn send_plan(by: Supervisor, edit out: http.Stream, options: Options) {
   form = options_form(today, through, options.crew_id)
   late_count = settled.count(task => task.due.is_late(today))
 
-  page.send_with(edit out, 200, [("cache-control", "no-store")], to => {
-    to.add_now("""
-      {head}<title>Plan through {through}</title>{sign_out_button}
-      <h1>Plan through {through}</h1>{form}
+  page = Frame {
+    title: "Plan through {through}",
+    intro: """
+      {form}
       <p>{settled.size.with_noun("item", "items")} on {today}, with {late_count.with_commas()} late.
       <a href="/reports/overdue">See the overdue leaks</a></p>
-      <table><thead><tr>
+      """,
+    columns: """
       <th class="date">Due</th><th class="narrow">Work</th><th class="narrow">Leak</th>
       <th class="narrow">Grade</th><th>Crew</th><th>Segment</th><th>Location</th>
-      </tr></thead><tbody>
-      """)
+      """,
+  }
 
+  page.send(edit out, to => {
     // A segment that has never been surveyed may be deleted before its batch is read.
     var sent = 0
-    for wanted in settled.chunks(listing.batch_size) {
-      items = tasks.limit_waits(30s, () => db.all<Item>(work.items(wanted, leaks, segments)))
-      for item in items { to.add(table_row(item, today)) }
-      sent += items.size
-    }
+    listing.in_batches(
+      settled,
+      wanted => db.all<Item>(work.items(wanted, leaks, segments)),
+      items => {
+        for item in items { to.add(table_row(item, today)) }
+        sent += items.size
+      },
+    )
 
-    to.add("</tbody></table><p>End of the plan: {sent.with_noun("item", "items")}.</p>")
+    "End of the plan: {sent.with_noun("item", "items")}."
   })
 }
 

@@ -2,11 +2,10 @@
 import markup
 import time { Date }
 import server/http
-import server/page
 import server/verbs { Verbs }
 import ./access { Supervisor }
-import ./browser { head, sign_out_button }
 import ./calendar
+import ./frame { Frame }
 import ./listing { Entry }
 import ./overdue
 
@@ -24,25 +23,24 @@ fn send_report(by: Supervisor, edit out: http.Stream) {
   rows = listing.entries(leaks, access.segments(by.caller).read_only())
   total = ids.size.with_noun("overdue leak", "overdue leaks")
 
-  page.send_with(edit out, 200, [("cache-control", "no-store")], to => {
-    to.add_now("""
-      {head}<title>Overdue leaks on {today}</title>
-      {sign_out_button}
-      <h1>Overdue leaks on {today}</h1>
-      <p>{total}, with the worst grade first and then the longest overdue.
+  page = Frame {
+    title: "Overdue leaks on {today}",
+    after_title: "\n",
+    intro: """
+      \n<p>{total}, with the worst grade first and then the longest overdue.
       <a href="/reports/plan">See the plan</a> ·
       <a href="/reports/leaks.csv">Download every leak as CSV</a></p>
-      <table><thead><tr>
+      """,
+    columns: """
       <th class="narrow">Leak</th><th class="narrow">Grade</th><th class="narrow">Deadline</th>
       <th class="narrow">Days overdue</th><th>Crew</th><th>Segment</th><th>Location</th>
       <th class="narrow">Found</th>
-      </tr></thead><tbody>
-      """)
+      """,
+  }
 
+  page.send(edit out, to => {
     listing.each_batch(rows, ids, batch => for entry in batch { to.add(table_row(entry, today)) })
-
-    // A browser shows a page that broke off as if it were whole, so this one says where it ends.
-    to.add("</tbody></table><p>End of the report: {total}.</p>")
+    "End of the report: {total}."
   })
 }
 
