@@ -11,8 +11,8 @@ import server/jobs_sql { Queue }
 import server/mail
 import ./access
 import ./calendar
-import ./outlook { Outlook }
-import ./summary { Summary }
+import ./mail_coming { ComingPart }
+import ./mail_overdue { OverduePart }
 
 pub type Mailer { relay: mail.Relay, sender: smtp.Mailbox }
 
@@ -57,8 +57,8 @@ data Recipient is Row { name: Text, email: Text? }
 // now.
 fn send_summary(mailer: Mailer, supervisor_id: Int) {
   // A mail never goes by the day of its run, which may have passed.
-  claim before Summary.read(_, _, day) { calendar.today returned day }
-  claim before Outlook.read(_, day) { Summary.read(today: day) returned _ }
+  claim before OverduePart.read(_, _, day) { calendar.today returned day }
+  claim before ComingPart.read(_, day) { OverduePart.read(today: day) returned _ }
 
   scope = access.for_summary(supervisor_id)
   recipient = db.one<Recipient>("select name, email from {scope.recipient}")
@@ -67,13 +67,13 @@ fn send_summary(mailer: Mailer, supervisor_id: Int) {
     else fail jobs.give_up(error.other("a supervisor's address isn't valid"))
 
   today = calendar.today()
-  overdue = Summary.read(scope.leaks, scope.segments, today)
-  coming = Outlook.read(scope, today)
+  overdue = OverduePart.read(scope.leaks, scope.segments, today)
+  coming = ComingPart.read(scope, today)
   message = smtp.Mail {
     sender: mailer.sender,
     to: [smtp.Mailbox { name, address }],
     subject: overdue.subject(),
-    text: "{overdue.body()}\n{coming.text()}",
+    text: "{overdue.text()}\n{coming.text()}",
   }
 
   // There's no key, since a mailbox would hide a later try whose text is newer.

@@ -1,13 +1,10 @@
-// The end of a supervisor's morning mail, which says what their crews have coming.
+// The second part of a supervisor's morning mail, which says what their crews have coming.
 import sql { Row }
 import time { Date }
-import unicode
 import server/db
 import ./access { SummaryScope }
+import ./mail_lines { LeakLine, crew_order, max_listed }
 import ./work { Item, Kind, Sources }
-
-// A mail lists this many repairs, and counts the rest.
-const max_listed = 20
 
 // The last three are of the work that isn't late. Late repairs are the mail's overdue leaks.
 data Counts is Row {
@@ -19,10 +16,10 @@ data Counts is Row {
   surveys: Int,
 }
 
-pub type Outlook { through: Date, crews: List<Counts>, first_repairs: List<Item> }
+pub type ComingPart { through: Date, crews: List<Counts>, first_repairs: List<Item> }
 
 // Reads it all at one moment, so the list agrees with the counts.
-pub fn Outlook.read(scope: SummaryScope, today: Date) -> Outlook {
+pub fn ComingPart.read(scope: SummaryScope, today: Date) -> ComingPart {
   claim before work.due(_, from, to) { from == today and time.days_between(today, to) == 14 }
 
   through = work.usual_horizon(today)
@@ -43,21 +40,21 @@ pub fn Outlook.read(scope: SummaryScope, today: Date) -> Outlook {
 
     repairs = due.where("kind = {Kind.repair} and due_on >= {today}")
     first = work.first_in_order(edit tx, repairs, max_listed)
-    Outlook {
+    ComingPart {
       through,
-      crews: crews.sorted_by(counts => (unicode.lower(counts.crew), counts.crew)),
+      crews: crews.sorted_by(counts => crew_order(counts.crew)),
       first_repairs: tx.all<Item>(work.items(first, scope.leaks, scope.segments)),
     }
   })
 }
 
-pub fn Outlook.text(self) -> Text {
+pub fn ComingPart.text(self) -> Text {
   var text = "Work that's late, or coming through {@through}:\n"
   for counts in @crews { text.add("{counts.line()}\n") }
   if @first_repairs.is_empty() { return text }
 
   text.add("\nComing repairs, soonest first:\n")
-  for item in @first_repairs { text.add("{repair_line(item)}\n") }
+  for item in @first_repairs { text.add(repair_line(item)) }
   unlisted = @crews.sum(counts => counts.repairs) - @first_repairs.size
   if unlisted > 0 { text.add("The plan has {unlisted} more.\n") }
   text
@@ -81,6 +78,12 @@ fn Counts.line(self) -> Text {
 fn repair_line(item: Item) -> Text {
   (some(grade), some(location)) =
     (item.due.grade, item.location) else panic("a repair is of a leak, which has both")
-  "Leak {item.due.id}, grade {grade}, due {item.due.due_on}: "
-    + "{item.segment_name}, {location} ({item.crew_name})"
+  LeakLine {
+    id: item.due.id,
+    grade,
+    deadline: item.due.due_on,
+    segment: item.segment_name,
+    location,
+    crew: item.crew_name,
+  }.text()
 }

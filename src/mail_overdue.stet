@@ -1,18 +1,16 @@
-// What a supervisor's morning mail says of their overdue leaks.
+// The first part of a supervisor's morning mail, on their overdue leaks. mail_coming.stet follows
+// it.
 import sql { Rows }
 import time { Date }
-import unicode
 import server/db
 import ./access { Leaks, Segments }
 import ./listing { Entry }
+import ./mail_lines { LeakLine, crew_order, max_listed }
 import ./overdue
-
-// A mail lists this many leaks, and counts the rest.
-const max_listed = 20
 
 data Group { crew: Text, grade: Int }
 
-pub type Summary {
+pub type OverduePart {
   today: Date,
   total: Int = 0,
   tallies: Map<Group, Int> = Map(),
@@ -26,11 +24,11 @@ pub type Summary {
   claim every entry in @worst { entry.standing.is_overdue(@today) }
 
 // Works out which of `leaks` are overdue, as they all stood at one moment.
-pub fn Summary.read(leaks: Rows<Leaks>, segments: Rows<Segments>, today: Date) -> Summary {
+pub fn OverduePart.read(leaks: Rows<Leaks>, segments: Rows<Segments>, today: Date) -> OverduePart {
   claim if succeeds { result.today == today }
 
   rows = listing.entries(overdue.candidates(leaks, today), segments)
-  var summary = Summary { today }
+  var summary = OverduePart { today }
   db.each_batch(
     "select * from {rows} entry order by {listing.worst_first()}",
     (batch: List<Entry>) => {
@@ -46,7 +44,7 @@ pub fn Summary.read(leaks: Rows<Leaks>, segments: Rows<Segments>, today: Date) -
   summary
 }
 
-fn Summary.add(edit self, entry: Entry) {
+fn OverduePart.add(edit self, entry: Entry) {
   claim every group: Group {
     is_counted = entry.standing.is_overdue(@today)
       and group.crew == entry.crew
@@ -61,26 +59,33 @@ fn Summary.add(edit self, entry: Entry) {
   if @worst.size < max_listed { @worst.push(entry) }
 }
 
-pub fn Summary.subject(self) -> Text {
+pub fn OverduePart.subject(self) -> Text {
   "{@total.with_noun("overdue leak", "overdue leaks")} on {@today}"
 }
 
-pub fn Summary.body(self) -> Text {
+pub fn OverduePart.text(self) -> Text {
   if @tallies.is_empty() { return "Your crews have no overdue leaks on {@today}.\n" }
 
   var text = "Your crews have {@subject()}.\n\n"
-  groups = @tallies.keys().sorted_by(group => (unicode.lower(group.crew), group.crew, group.grade))
+  groups = @tallies.keys().sorted_by(group => (crew_order(group.crew), group.grade))
   for group in groups {
     text.add("{group.crew}: {@tallies[group]} of grade {group.grade}\n")
   }
 
   text.add("\nWorst first:\n")
-  for entry in @worst {
-    text.add("Leak {entry.id}, grade {entry.standing.grade}, due {entry.standing.deadline}: ")
-    text.add("{entry.segment}, {entry.location} ({entry.crew})\n")
-  }
-
+  for entry in @worst { text.add(overdue_line(entry)) }
   unlisted = @total - @worst.size
   if unlisted > 0 { text.add("The overdue report has {unlisted} more.\n") }
   text
+}
+
+fn overdue_line(entry: Entry) -> Text {
+  LeakLine {
+    id: entry.id,
+    grade: entry.standing.grade,
+    deadline: entry.standing.deadline,
+    segment: entry.segment,
+    location: entry.location,
+    crew: entry.crew,
+  }.text()
 }
