@@ -1,175 +1,13 @@
-// Who is calling, and which rows they may reach. A statement takes each table from one of these
-// functions, so a handler can't forget the rule.
+// Which rows each caller may reach. A statement takes each table from one of these functions, so a
+// handler can't forget the rule.
+//
+// The parts say who is calling. They have to read accounts before there's a caller, and as parts
+// they can do so without those rows being opened to any other module.
+part access/callers, access/sessions, access/tokens
 
-import error
-import json { Json }
-import keys
-import sql { Everyone, Row, Rows, Writable }
-import server/auth
-import server/credentials
-import server/db { Tx }
-import server/http { SignedIn, Staff }
+import sql { Everyone, Rows, Writable }
 import server/row_ids
 import server/tables
-import server/verbs
-import ./options
-
-// ## Callers
-
-// In order of rank, since the library knows a role by its number.
-pub type Role = surveyor | supervisor | admin
-pub Role is Json
-pub Role is Row
-
-// What a request came with. A token or a session is stored as its hash, and ADMIN_TOKEN isn't
-// stored.
-type Credential = admin_token | token([u8; 32]) | session([u8; 32])
-
-pub type Bearer { account_id: Int, credential: Credential }
-
-pub type Router = http.Router<Bearer>
-
-// Most handlers take one of these three. A Member has any role, and a Supervisor may be an admin.
-pub check Member { pub readonly account_id: Int, role: Int }
-pub check Supervisor { pub readonly caller: Member }
-pub check Admin { caller: Member }
-
-pub data Asking { request: http.Request }
-
-pub Member is verbs.Caller<Bearer> {
-  checks = ["current token"]
-
-  // sign_in ran when the request's headers came, and its token or session may have ended since.
-  // This runs once the whole request has come, and for a change, in its own transaction.
-  fn admit(take by: SignedIn<Bearer>, asking: Asking, edit tx: Tx) -> Member {
-    match by.id.credential {
-      :admin_token => {}
-      :token(hash) => {
-        _ = tx.one<Int>("select id from {Accounts.rows()} where token_hash = {hash}")
-          else fail error.new(401, code: "token_ended")
-      }
-      :session(hash) => {
-        _ = tx.one<Int>("select id from {owner_of_session(hash)}")
-          else fail error.new(401, code: "session_ended")
-      }
-    }
-
-    // Every route comes through here, apart from /healthz and those that sign in and out. It's
-    // last, so that a caller who isn't let in is told that instead.
-    options.refuse_unknown(asking.request)
-    Member { account_id: by.id.account_id, role: by.role }
-  }
-}
-
-pub Supervisor is verbs.Caller<Bearer> {
-  checks = ["current token"]
-  role = Int(Role.supervisor)
-
-  fn admit(take by: SignedIn<Bearer>, asking: Asking, edit tx: Tx) -> Supervisor {
-    Supervisor { caller: Member.admit(by, asking, edit tx) }
-  }
-}
-
-pub Admin is verbs.Caller<Bearer> {
-  checks = ["current token"]
-
-  fn admit(take by: Staff<Bearer>, asking: Asking, edit tx: Tx) -> Admin {
-    Admin { caller: Member.admit(http.caller_of_staff(by), asking, edit tx) }
-  }
-}
-
-// The first migration adds this account, and its only token is ADMIN_TOKEN.
-pub const first_admin_id = 1
-
-data TokenOwner is Row { id: Int, role: Role }
-
-// The first admin's token is a setting. Every other is stored, as its hash.
-pub fn sign_in(request: http.SignInRequest, admin_token: keys.Key) -> auth.SignIn<Bearer> {
-  proof = auth.verify_key("ADMIN_TOKEN", request.bearer(), admin_token) catch e {
-    return auth.key_unavailable(e)
-  }
-
-  if proof is not none {
-    first_admin = Bearer { account_id: first_admin_id, credential: :admin_token }
-    return auth.by_proof_lookup_with_id(proof, _ => :found(first_admin, Int(Role.admin)), id_of)
-  }
-
-  if request.bearer() is not none { return by_stored_token(request.bearer()) }
-
-  browser = by_session(request.cookie(session_cookie))
-  if browser is :unknown { return auth.bad_with_reason("no_session") }
-  auth.restrict_to_routes_of_kind("browser", browser)
-}
-
-// Whether a request was refused because it had no bearer token and no live session.
-pub fn lacks_session(refusal: error.Error) -> Bool {
-  refusal.cause == :sign_in_refused("no_session") or refusal.client_code() == "session_ended"
-}
-
-fn by_stored_token(token: credentials.Unverified?) -> auth.SignIn<Bearer> {
-  auth.by_hash_with_id(token, hash => {
-    owner = Accounts.whole().find_by_token<TokenOwner>("token_hash", hash) else return :unknown
-    :found(Bearer { account_id: owner.id, credential: :token(hash) }, Int(owner.role))
-  }, id_of)
-}
-
-fn by_session(cookie: credentials.Unverified?) -> auth.SignIn<Bearer> {
-  auth.by_hash_with_id(cookie, hash => {
-    owner = db.one<TokenOwner>("select id, role from {owner_of_session(hash)}") else return :unknown
-    :found(Bearer { account_id: owner.id, credential: :session(hash) }, Int(owner.role))
-  }, id_of)
-}
-
-fn id_of(bearer: Bearer) -> Text { "{bearer.account_id}" }
-
-// ## Browsers' sessions
-
-type Sessions {}
-Sessions is tables.Shared { name = "browser_session" }
-
-// Earlier builds kept the token itself under this name, so a new session overwrites that.
-pub const session_cookie: Str = "token"
-pub const session_life = 12h
-
-// This has no row once the session has ended. A session finds its account by the token that began
-// it, so it ends with that token. It goes by the database's clock, which all servers share.
-fn owner_of_session(hash: [u8; 32]) -> Rows<Accounts> {
-  Accounts.rows().read_only().where("""
-    token_hash = (
-      select live.token_hash from {Sessions.rows()} live
-      where live.hash = {hash} and live.ends_at > now())
-    """)
-}
-
-// Returns false, and saves nothing, unless the token's account may see the reports.
-pub fn begin_session(edit tx: Tx, token_hash: [u8; 32], hash: [u8; 32]) -> Bool {
-  role = tx.one<Role>("select role from {Accounts.rows()} where token_hash = {token_hash}")
-    else return false
-  if Int(role) < Int(Role.supervisor) { return false }
-
-  tx.execute("delete from {Sessions.rows()} where ends_at <= now()")
-  tx.execute("""
-    insert into {Sessions.rows()} (hash, token_hash, ends_at)
-    values ({hash}, {token_hash}, now() + {session_life})
-    """)
-  true
-}
-
-// The caller of the route that signs out. It reaches its own session, and no other row.
-pub check Browser { session: [u8; 32] }
-
-pub Browser is verbs.Caller<Bearer> {
-  checks = ["session"]
-
-  fn admit(take by: SignedIn<Bearer>, _: (), edit _tx: Tx) -> Browser {
-    :session(session) = by.id.credential else fail error.new(401, code: "not_a_browser")
-    Browser { session }
-  }
-}
-
-pub fn end_session(browser: Browser, edit tx: Tx) {
-  tx.execute("delete from {Sessions.rows()} where hash = {browser.session}")
-}
 
 // ## Accounts
 

@@ -1,5 +1,5 @@
-// The query options that each route knows. The library would ignore any other, so access.stet has
-// each request checked here as it lets the caller in.
+// The query options that each route knows. The library would ignore any other, so
+// access/callers.stet has each request checked here as it lets the caller in.
 import url
 import server/http
 import ./fields
