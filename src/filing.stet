@@ -57,9 +57,9 @@ const byte_order_mark: Str = "\u{feff}"
 
 // `?text=exact` asks for the file for software. An empty `text` is refused, and doesn't count as
 // none.
-type TextForm = exact
-data Wanted { text: TextForm? }
-Wanted is http.Query { null_is_none = false }
+pub type TextForm = exact
+pub data Wanted { text: TextForm? }
+pub Wanted is http.Query { null_is_none = false }
 
 // The list only ever grows, so it's streamed. sheets.download would hold all of it in memory.
 fn send_list(by: Supervisor, edit out: http.Stream, wanted: Wanted) {

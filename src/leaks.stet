@@ -53,7 +53,7 @@ pub fn Leak.view(self, scale: [Grade], today: Date) -> LeakView {
   }
 }
 
-data Filter is http.Query { segment_id: Int?, open: Bool? }
+pub data Filter is http.Query { segment_id: Int?, open: Bool? }
 
 fn list_leaks(caller: Member, edit tx: Tx, filter: Filter, paging: Paging) -> Page<LeakView> {
   var rows = access.leaks(caller).read_only()

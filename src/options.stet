@@ -1,20 +1,29 @@
 // The query options that each route knows. The library would ignore any other, so
 // access/callers.stet has each request checked here as it lets the caller in.
+import format
 import url
 import server/http
-import ./fields
+import ./fields { Paging }
+import ./filing
+import ./leaks
+import ./plan
+import ./segments
 
-// These are the fields of the `http.Query` records that each path's GET takes.
+// A record's options are its fields, so one that's added there is known here too.
+const fields_of<T: http.Query>: List<Text> =
+  format.names_of<T, http.InQuery>().map(name => copy name)
+
+// The records that each path's GET takes.
 table of_get(pattern: Str) -> List<Text> {
-  "/accounts"             => ["after", "limit"]
-  "/crews"                => ["after", "limit"]
-  "/segments"             => ["after", "limit", "crew_id", "due_by"]
-  "/segments/:id/surveys" => ["after", "limit"]
-  "/leaks"                => ["after", "limit", "segment_id", "open"]
-  "/leaks/:id/visits"     => ["after", "limit"]
-  "/plan"                 => ["after", "limit", "crew_id", "through"]
-  "/reports/plan"         => ["crew_id", "through"]
-  "/reports/leaks.csv"    => ["text"]
+  "/accounts"             => fields_of<Paging>
+  "/crews"                => fields_of<Paging>
+  "/segments"             => fields_of<Paging> + fields_of<segments.Filter>
+  "/segments/:id/surveys" => fields_of<Paging>
+  "/leaks"                => fields_of<Paging> + fields_of<leaks.Filter>
+  "/leaks/:id/visits"     => fields_of<Paging>
+  "/plan"                 => fields_of<Paging> + fields_of<plan.Options>
+  "/reports/plan"         => fields_of<plan.Options>
+  "/reports/leaks.csv"    => fields_of<filing.Wanted>
   else                    => []
 }
 

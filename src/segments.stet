@@ -25,7 +25,7 @@ pub fn add_routes(edit router: access.Router) {
 
 pub data Segment is Json, Row { id: Id<Segments>, name: Name, crew_id: Int, schedule: Schedule }
 data Details is Json { name: Name, crew_id: Int, interval: Period }
-data Filter is http.Query { crew_id: Int?, due_by: Day? }
+pub data Filter is http.Query { crew_id: Int?, due_by: Day? }
 
 fn list_segments(caller: Member, filter: Filter, paging: Paging) -> Page<Segment> {
   var rows = access.segments(caller).read_only()
