@@ -80,7 +80,7 @@ fn grade_after(settings: [Setting], number: Level) -> Grade? {
   own = settings.filter(setting => setting.number == number)
   named = own.last_where(setting => setting.recheck is not :left_out)?.recheck
   recheck: Period? = if named is some(:period(period)) { period } else { none }
-  Grade { number, interval: (try own.last()).interval, recheck }
+  Grade { number, interval: (try own.last()).interval, recheck_period: recheck }
 }
 
 test "a grade has the recheck that an admin last named for it" (settings: Settings) {

@@ -13,7 +13,7 @@ import ./database
 import ./intervals { Count, Interval, Unit }
 import ./leaks { Finding }
 import ./main
-import ./visits { Recheck }
+import ./visits { SurveyRegrade }
 
 pub const admin_token: Str = "the admin's token for tests"
 
@@ -159,7 +159,11 @@ pub fn with_mild_leak(scene: fn(TestCrew)) {
 }
 
 // A survey, as it's sent.
-pub data Walk is Json { surveyed_on: Text, leaks: List<Finding> = [], rechecks: List<Recheck> = [] }
+pub data Walk is Json {
+  surveyed_on: Text,
+  leaks: List<Finding> = [],
+  rechecks: List<SurveyRegrade> = [],
+}
 
 pub fn enter(crew: TestCrew, segment: Int, walk: Walk) -> scenarios.Reply {
   survey = crew.surveyor.client.post("/segments/{segment}/surveys", json.encode(walk))

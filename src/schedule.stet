@@ -51,11 +51,15 @@ pub fn Schedule.with_interval(self, interval: Period) -> Schedule {
 }
 
 // Going back to an earlier survey, or to another of the same day, never puts the next one off.
-pub fn taking_back_buys_no_time(schedule: Schedule, slip: Date, left: Date) -> Bool {
-  require left <= slip
-  claim result
-
-  entered = schedule.surveyed(slip)
-  taken_back = entered.rewound(left)
-  entered.next_survey_on is some(was) and taken_back.next_survey_on is some(now) and now <= was
+pub proof fn taking_back_buys_no_time(
+  schedule: Schedule,
+  slip: Date,
+  left: Date,
+  entered: Schedule,
+  taken_back: Schedule,
+) {
+  require left <= slip, entered == schedule.surveyed(slip), taken_back == entered.rewound(left)
+  claim entered.next_survey_on is some(was)
+    and taken_back.next_survey_on is some(now)
+    and now <= was
 }

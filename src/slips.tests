@@ -7,7 +7,7 @@ import ./helpers {
   regrade_on, reported_ids, set_grade, take_back, test_keys, with_server_in_january,
 }
 import ./leaks { Finding }
-import ./visits { Recheck }
+import ./visits { SurveyRegrade }
 
 with scenarios
 with Keys, keys.KeyChecks = test_keys()
@@ -57,7 +57,7 @@ fn put_survey_right(crew: TestCrew, slip: scenarios.Reply, walk: Walk) {
 const november_walk = Walk {
   surveyed_on: "2026-11-05",
   leaks: [Finding { grade: 2, location: "No. 9" }],
-  rechecks: [Recheck { leak_id: 1, grade: 2 }],
+  rechecks: [SurveyRegrade { leak_id: 1, grade: 2 }],
 }
 
 fn enter_two_months_late(crew: TestCrew) -> scenarios.Reply {
@@ -135,7 +135,7 @@ test "a survey that's put right hides no leak that would have been reported" (
       Walk {
         surveyed_on: right.day,
         leaks: [Finding { grade: new_grade, location: "new on {segment}" }],
-        rechecks: [Recheck { leak_id, grade: recheck }],
+        rechecks: [SurveyRegrade { leak_id, grade: recheck }],
       }
     })
 

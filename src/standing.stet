@@ -35,7 +35,7 @@ pub fn Standing.found(grade: Grade, day: Date) -> Standing {
   }
 }
 
-pub type Refusal = already_repaired | before_last_visit
+pub type Refusal = already_repaired | before_found | before_last_grading
 
 // Regrades count in order of their days, and `previous` is the grade just before this one in that
 // order. A rise from it resets the deadline, unless that would give a worse leak more time.
@@ -74,7 +74,7 @@ pub fn Standing.regraded(self, to: Grade, day: Date, previous: GradeNumber) -> S
     fail Refusal.already_repaired
   }
 
-  if day < @found_on { fail Refusal.before_last_visit }
+  if day < @found_on { fail Refusal.before_found }
 
   is_rise = to.number < previous
   deadline = if is_rise { min(@deadline, to.interval.after(day)) } else { @deadline }
@@ -87,7 +87,7 @@ pub fn Standing.repaired(self, day: Date) -> Standing {
   claim if succeeds { result == Standing { ..self, repaired_on: day } }
 
   if @repaired_on is not none { fail Refusal.already_repaired }
-  if day < @graded_on { fail Refusal.before_last_visit }
+  if day < @graded_on { fail Refusal.before_last_grading }
   Standing { ..self, repaired_on: day }
 }
 
@@ -97,12 +97,13 @@ pub fn Standing.is_overdue(self, today: Date) -> Bool {
   @repaired_on is none and @deadline < today
 }
 
-// This is never stored, so it follows a change to the grade's `recheck` at once.
+// This is never stored, so it follows a change to the grade's recheck period at once.
 pub fn Standing.next_recheck(self, scale: [Grade]) -> Date? {
   claim if @repaired_on is not none { result is none }
   claim if @repaired_on is none {
     any grade in scale {
-      grade.number == @grade and result == grade.recheck.map(period => period.after(@graded_on))
+      grade.number == @grade
+        and result == grade.recheck_period.map(period => period.after(@graded_on))
     }
   }
 
@@ -112,18 +113,18 @@ pub fn Standing.next_recheck(self, scale: [Grade]) -> Date? {
   if @repaired_on is not none { return none }
   grade = scale.first_where(known => known.number == @grade)
     else panic("the database keeps each grade that a leak has")
-  grade.recheck.map(period => period.after(@graded_on))
+  grade.recheck_period.map(period => period.after(@graded_on))
 }
 
-// Whatever a grade's `recheck` is changed to, it gives no leak another deadline.
-pub proof fn recheck_sets_no_deadline(
+// Whatever a grade's recheck period is changed to, it gives no leak another deadline.
+pub proof fn a_recheck_period_sets_no_deadline(
   leak: Standing,
   grade: Grade,
-  recheck: Period?,
+  recheck_period: Period?,
   day: Date,
   previous: GradeNumber,
 ) {
-  spec changed = Grade { ..grade, recheck }
+  spec changed = Grade { ..grade, recheck_period }
   claim Standing.found(changed, day) == Standing.found(grade, day)
   claim if leak.regraded(changed, day, previous) succeeds
       and leak.regraded(grade, day, previous) succeeds {

@@ -43,9 +43,9 @@ test "a late regrade is a rise by the grade before it, and leaves the latest gra
 
 test "no visit comes before the leak was found, and a repair is the last" {
   leak = found_in_january(mild).regraded(mild, on("02-01"), 3)
-  expect leak.regraded(urgent, on("01-09"), 3) fails :before_last_visit
+  expect leak.regraded(urgent, on("01-09"), 3) fails :before_found
   expect leak.regraded(urgent, on("01-10"), 3).deadline == on("01-10")
-  expect leak.repaired(on("01-31")) fails :before_last_visit
+  expect leak.repaired(on("01-31")) fails :before_last_grading
 
   closed = leak.repaired(on("02-01"))
   expect closed.regraded(urgent, on("02-02"), 3) fails :already_repaired

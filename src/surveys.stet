@@ -1,5 +1,5 @@
 // A survey is one walk along a segment, and is recorded along with the leaks that it found and
-// those that it rechecked.
+// those that it regraded, which requests and replies call its rechecks.
 import error
 import format { Flat }
 import json { Json }
@@ -17,7 +17,7 @@ import ./leaks { Finding, LeakView }
 import ./schedule { Schedule }
 import ./segments { Segment }
 import ./standing { Standing }
-import ./visits { Rechecks }
+import ./visits { SurveyRegrades }
 
 pub fn add_routes(edit router: access.Router) {
   router.query("GET /segments/:id/surveys", list_surveys)
@@ -33,13 +33,19 @@ fn list_surveys(caller: Member, edit tx: Tx, id: Int, paging: Paging) -> Page<Su
   tx.page<Survey>(rows, "id desc", paging.page())
 }
 
-data NewSurvey is Json { surveyed_on: Day?, leaks: List<Finding> = [], rechecks: Rechecks = [] }
-data Recorded is Json { survey: Flat<Survey>, leaks: List<LeakView>, rechecked: List<LeakView> }
+data NewSurvey { surveyed_on: Day?, leaks: List<Finding> = [], regrades: SurveyRegrades = [] }
+NewSurvey is Json { regrades as "rechecks" }
+
+data Recorded { survey: Flat<Survey>, leaks: List<LeakView>, regraded: List<LeakView> }
+Recorded is Json { regraded as "rechecked" }
 
 fn record_survey(caller: Member, edit tx: Tx, id: Int, new: NewSurvey) -> Created<Recorded> {
   claim before Schedule.surveyed(_, day) { calendar.is_day_of_work(day, new.surveyed_on) }
   claim before Standing.regraded(_, _, day, _) { Schedule.surveyed(_, day) returned _ }
-  claim if succeeds { visits.add_rechecks(rechecks: new.rechecks) returned _ }
+  claim if succeeds {
+    visits.add_survey_regrades(regrades: new.regrades) returned _
+  }
+
   claim if succeeds {
     any grades.all returned scale {
       leaks.add_findings(findings: new.leaks, scale: scale) returned _
@@ -56,18 +62,18 @@ fn record_survey(caller: Member, edit tx: Tx, id: Int, new: NewSurvey) -> Create
 
   scale = grades.all(edit tx)
 
-  // The rechecks come first, so that none can name a leak that this survey adds.
-  rechecked = visits.add_rechecks(caller, edit tx, id, surveyed_on, new.rechecks, scale)
+  // The regrades come first, so that none can name a leak that this survey adds.
+  regraded = visits.add_survey_regrades(caller, edit tx, id, surveyed_on, new.regrades, scale)
   found = leaks.add_findings(caller, edit tx, survey, new.leaks, scale)
   Created(Recorded {
     survey: Flat(survey),
     leaks: found.map(leak => leak.view(scale, today)),
-    rechecked: rechecked.map(leak => leak.view(scale, today)),
+    regraded: regraded.map(leak => leak.view(scale, today)),
   })
 }
 
 // This is for one that was entered by mistake. The leaks that it found stay on record, and so do
-// its rechecks, since undoing one could give a leak more time.
+// its regrades, since undoing one could give a leak more time.
 fn take_back_survey(by: Supervisor, edit tx: Tx, id: Int, survey_id: Int) {
   claim before segments.rewind(_, _, segment_id) {
     segment_id == id and Tx.execute_one<Survey> returned some(_)

@@ -58,43 +58,43 @@ fn regrade(caller: Member, edit tx: Tx, id: Int, sent: Regrade) -> LeakView {
   record_regrade(caller, edit tx, leak, grade, day).view(scale, calendar.today())
 }
 
-pub data Recheck is Json { leak_id: Int, grade: GradeNumber }
+pub data SurveyRegrade is Json { leak_id: Int, grade: GradeNumber }
 
-pub type Rechecks = List<Recheck>
-  where Set.of(it.map(recheck => recheck.leak_id)).size == it.size, "can't name a leak twice"
+pub type SurveyRegrades = List<SurveyRegrade>
+  where Set.of(it.map(sent => sent.leak_id)).size == it.size, "can't name a leak twice"
 
 // Regrades each of these leaks on a survey's day, and returns them in the same order. Fails with
 // 404 for one that isn't on its segment.
-pub fn add_rechecks(
+pub fn add_survey_regrades(
   caller: Member,
   edit tx: Tx,
   segment_id: Int,
   day: Date,
-  rechecks: [Recheck],
+  regrades: [SurveyRegrade],
   scale: [Grade],
 ) -> List<Leak> {
   // None is passed over, and each goes by its own grade.
   claim if succeeds {
-    result.size == rechecks.size
-      and every i in 0..result.size { is_rechecked(rechecks[i], day, result[i]) }
+    result.size == regrades.size
+      and every i in 0..result.size { is_regraded(regrades[i], day, result[i]) }
   }
 
   on_segment = access.leaks(caller).where("segment_id = {segment_id}")
-  var rechecked = List<Leak>()
-  for at, recheck in rechecks {
-    invariant rechecked.size == at
+  var regraded = List<Leak>()
+  for at, sent in regrades {
+    invariant regraded.size == at
 
-    grade = grades.pick(scale, recheck.grade)
-    leak = error.found(tx.find<Leak>(on_segment, recheck.leak_id))
-    rechecked.push(record_regrade(caller, edit tx, leak, grade, day))
+    grade = grades.pick(scale, sent.grade)
+    leak = error.found(tx.find<Leak>(on_segment, sent.leak_id))
+    regraded.push(record_regrade(caller, edit tx, leak, grade, day))
   }
 
-  rechecked
+  regraded
 }
 
-spec fn is_rechecked(recheck: Recheck, day: Date, after: Leak) -> Bool {
+spec fn is_regraded(sent: SurveyRegrade, day: Date, after: Leak) -> Bool {
   any Standing.regraded(_, to, graded_on, _) returned standing {
-    to.number == recheck.grade and graded_on == day and standing == after.standing
+    to.number == sent.grade and graded_on == day and standing == after.standing
   } and was_saved(after.standing)
 }
 
@@ -156,6 +156,9 @@ fn record_visit(
 fn conflict(refusal: Refusal) -> error.Error {
   match refusal {
     :already_repaired => error.conflict("that leak is closed", code: "already_repaired")
-    :before_last_visit => error.conflict("it was graded after that day", code: "before_last_visit")
+    // Callers are given one code for both, since finding a leak is its first grading.
+    :before_found | :before_last_grading => {
+      error.conflict("it was graded after that day", code: "before_last_visit")
+    }
   }
 }
